@@ -1,0 +1,21 @@
+# Notes
+
+## Open questions about the spec
+- **What happens when one input of a join is replayed, and its partners aren't?** Their messages
+  won't come again, and grouping it with others would double an output. So a join saves each group
+  on its worker's disk, and rebuilds the same joined message for a member that comes back. That copy
+  descends from the returning message alone, and losing it replays only that message's inputs. Each
+  partner has a copy of its own, which has to finish before that partner is acknowledged.
+- **What if a message finishes, but the network drops its report and its worker dies before sending
+  it again?** No tracker can tell that from a lost message, so the input is replayed.
+- **Can the source of the inputs or the store of the outputs die?** The spec names only workers and
+  trackers, so those two stand for a durable queue and a database, and never die.
+
+## Rules that must always hold
+1. An input is acknowledged only when all its descendants have finished.
+2. An input whose descendant was lost is replayed. Losing a joined message replays every input that
+   contributed to it.
+3. No other input is replayed, unless its tracker died, or a report on it died with a worker.
+4. Reports from an earlier attempt never complete a later one.
+5. A replay never doubles a final output, and no output of an acknowledged input is missing.
+6. A family that has finished is acknowledged, however its reports were repeated or reordered.
