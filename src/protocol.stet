@@ -1,0 +1,23 @@
+// The names that the nodes share, and what they send to each other.
+
+// Workers, trackers and inputs are counted from 0 in the code, and from 1 for the user.
+pub type Node = source | sink | worker(Size) | tracker(Size)
+
+// A node between one start and its next death. A restart begins a new life, with an empty memory.
+pub data Life { node: Node, number: Int = 1 }
+
+pub const source_life = Life { node: :source }
+
+// One try at processing an input. A single life of a tracker follows it from start to end.
+pub data Attempt { input: Size, number: Int, tracker: Life }
+
+// A message is addressed to one life, so it's processed at most once, and its id is enough to tell
+// a tracker whose death could lose it.
+pub data MessageId { maker: Life, holder: Life, serial: Int }
+
+// Stands for the input itself, at the top of each family. The source reports it as finished.
+pub const root = MessageId { maker: source_life, holder: source_life, serial: 0 }
+
+// Says that a message has finished, and names its children in this attempt. The two travel together
+// so that no order of arrival can show a parent as finished while its children are unknown.
+pub data Report { attempt: Attempt, finished: MessageId, created: List<MessageId> }

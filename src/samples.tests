@@ -1,0 +1,12 @@
+// Short ways for tests to name things.
+import ./protocol { Attempt, Life, MessageId, source_life }
+
+pub fn worker(index: Size, life: Int = 1) -> Life { Life { node: :worker(index), number: life } }
+
+pub fn attempt(input: Size, number: Int = 1) -> Attempt {
+  Attempt { input, number, tracker: Life { node: :tracker(0) } }
+}
+
+pub fn id(serial: Int, holder: Life = worker(0), maker: Life = source_life) -> MessageId {
+  MessageId { maker, holder, serial }
+}
