@@ -21,3 +21,14 @@ pub const root = MessageId { maker: source_life, holder: source_life, serial: 0 
 // Says that a message has finished, and names its children in this attempt. The two travel together
 // so that no order of arrival can show a parent as finished while its children are unknown.
 pub data Report { attempt: Attempt, finished: MessageId, created: List<MessageId> }
+
+// A message as one of its families sees it.
+pub data Descendant { attempt: Attempt, id: MessageId }
+
+// All that one node can say to another. The network may delay, reorder or repeat any of it.
+pub type Letter =
+  | report(Report)
+  | inquiry(Descendant)  // A tracker asks if this arrived before its maker died.
+  | missing(Descendant)  // It didn't arrive, and won't be accepted now.
+  | complete(Attempt)    // A tracker tells the source to acknowledge the input.
+  | replay(Descendant)   // A tracker asks the source to try again, since this was lost.

@@ -1,5 +1,6 @@
 // Short ways for tests to name things.
 import ./protocol { Attempt, Life, MessageId, source_life }
+import ./roster { Roster }
 
 pub fn worker(index: Size, life: Int = 1) -> Life { Life { node: :worker(index), number: life } }
 
@@ -9,4 +10,11 @@ pub fn attempt(input: Size, number: Int = 1) -> Attempt {
 
 pub fn id(serial: Int, holder: Life = worker(0), maker: Life = source_life) -> MessageId {
   MessageId { maker, holder, serial }
+}
+
+// A roster in which the first life of this worker has ended.
+pub fn after_death_of(index: Size) -> Roster {
+  var roster = Roster.new()
+  roster.learn(worker(index, life: 2))
+  roster
 }

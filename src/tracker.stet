@@ -1,0 +1,120 @@
+// A tracker follows the families of some of the inputs, and tells the source when to acknowledge
+// or replay each. It keeps everything in memory, and uses no timeouts, so slow work is never
+// mistaken for lost work.
+import ./family { Family, is_all_finished }
+import ./protocol { Attempt, Descendant, Letter, MessageId, Report }
+import ./roster { Roster }
+
+pub type Tracker {
+  families: Map<Attempt, Family> = Map(),
+  // Attempts whose verdict has been sent. Without this, a late report would open a family again.
+  decided: Set<Attempt> = Set(),
+}
+  claim every attempt, family in @families { family.attempt == attempt }
+
+pub fn Tracker.new() -> Tracker { Tracker {} }
+
+spec fn Tracker.heard(self, attempt: Attempt) -> [Report] {
+  if @families.get(attempt) is some(family) { family.heard } else { [] }
+}
+
+spec fn Tracker.is_open(self, message: Descendant) -> Bool {
+  @families.get(message.attempt) is some(family) and family.open.has(message.id)
+}
+
+spec fn asks_for_replay(letters: [Letter], attempt: Attempt) -> Bool {
+  any letter in letters { letter is :replay(lost) and lost.attempt == attempt }
+}
+
+pub fn Tracker.on_report(edit self, report: Report, roster: Roster) -> List<Letter> {
+  // An attempt is completed exactly when its own reports show that everything has finished.
+  claim every attempt: Attempt {
+    result.has(:complete(attempt))
+      == (attempt == report.attempt
+        and not (old @decided).has(attempt)
+        and is_all_finished((old self).heard(attempt) + [report]))
+  }
+
+  // A report has no effect on any other attempt, whether of the same input or of another.
+  claim every other: Attempt {
+    other == report.attempt or @heard(other) == (old self).heard(other)
+  }
+
+  claim every letter in result {
+    if letter is :replay(lost) {
+      lost.attempt == report.attempt and roster.is_dead(lost.id.holder)
+    }
+  }
+
+  attempt = report.attempt
+  if @decided.has(attempt) { return [] }
+  edit family = @families.get_or_insert(attempt, Family.new(attempt))
+  family.record(report)
+  if family.is_complete() {
+    @decide(attempt)
+    return [:complete(attempt)]
+  }
+
+  // A child may have been sent to a worker whose death this tracker has already dealt with.
+  letters = assess(attempt, report.created.filter(child => family.open.has(child)), roster)
+  if letters is [:replay(_)] { @decide(attempt) }
+  letters
+}
+
+// Call this once the roster shows a new death.
+pub fn Tracker.on_death(edit self, roster: Roster) -> List<Letter> {
+  // Each family with an open message on a dead worker is replayed.
+  claim every attempt, family in old @families {
+    if any id in family.open { roster.is_dead(id.holder) } { asks_for_replay(result, attempt) }
+  }
+
+  // No other family is.
+  claim every letter in result {
+    if letter is :replay(lost) { (old self).is_open(lost) and roster.is_dead(lost.id.holder) }
+  }
+
+  claim every letter in result { letter is not :complete(_) }
+
+  var letters = List<Letter>()
+  for attempt, family in @families { letters.append(assess(attempt, family.open.keys(), roster)) }
+  for letter in letters {
+    if letter is :replay(lost) { @decide(lost.attempt) }
+  }
+
+  letters
+}
+
+pub fn Tracker.on_missing(edit self, message: Descendant) -> List<Letter> {
+  claim result == if (old self).is_open(message) { [Letter.replay(message)] } else { [] }
+
+  family = @families.get(message.attempt) else return []
+  if not family.open.has(message.id) { return [] }
+  @decide(message.attempt)
+  [:replay(message)]
+}
+
+fn Tracker.decide(edit self, attempt: Attempt) {
+  @families.swap_remove(attempt)
+  @decided.add(attempt)
+}
+
+// Decides what the known deaths mean for some of an attempt's open messages.
+fn assess(attempt: Attempt, open: [MessageId], roster: Roster) -> List<Letter> {
+  claim if any id in open { roster.is_dead(id.holder) } { asks_for_replay(result, attempt) }
+  claim every letter in result {
+    match letter {
+      :replay(lost) =>
+        lost.attempt == attempt and open.has(lost.id) and roster.is_dead(lost.id.holder)
+      :inquiry(_) => true
+      else => false
+    }
+  }
+
+  if open.first_where(id => roster.is_dead(id.holder)) is some(id) {
+    return [:replay(Descendant { attempt, id })]
+  }
+
+  // If a message's maker has died, nobody will send it again. It may well have arrived, though, and
+  // only its holder knows.
+  open.filter(id => roster.is_dead(id.maker)).map(id => Letter.inquiry(Descendant { attempt, id }))
+}
