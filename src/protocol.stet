@@ -18,6 +18,19 @@ pub data MessageId { maker: Life, holder: Life, serial: Int }
 // Stands for the input itself, at the top of each family. The source reports it as finished.
 pub const root = MessageId { maker: source_life, holder: source_life, serial: 0 }
 
+// Where a message is going: to a stage, by its position in the pipeline, or out of the pipeline.
+pub type Target = stage(Size) | output
+
+// What a message is, whichever attempt made it. `path` says which child it is at each stage since
+// its origin, so a replay makes the same pieces again, and equal texts are still different pieces.
+pub data Piece { origin: Origin, path: List<Size> = [] }
+pub type Origin = input(Size)
+
+pub data Payload { target: Target, piece: Piece, text: Text }
+
+// A message has one family until it's joined, and then it has those of all its parts.
+pub data Message { id: MessageId, families: Set<Attempt>, payload: Payload }
+
 // Says that a message has finished, and names its children in this attempt. The two travel together
 // so that no order of arrival can show a parent as finished while its children are unknown.
 pub data Report { attempt: Attempt, finished: MessageId, created: List<MessageId> }
@@ -27,6 +40,7 @@ pub data Descendant { attempt: Attempt, id: MessageId }
 
 // All that one node can say to another. The network may delay, reorder or repeat any of it.
 pub type Letter =
+  | message(Message)
   | report(Report)
   | inquiry(Descendant)  // A tracker asks if this arrived before its maker died.
   | missing(Descendant)  // It didn't arrive, and won't be accepted now.

@@ -1,0 +1,49 @@
+// The stages that the user describes, and what each does to a message's text.
+import unicode
+import ./protocol { Payload, Piece, Target }
+
+pub type NodeCount = Int where 1 <= it <= 10_000
+pub type Separator = Text where not it.is_empty()
+
+// Every input enters at the first stage. A stage only sends to later ones, so families are finite.
+pub data Pipeline { stages: Stages, workers: NodeCount = 3, trackers: NodeCount = 2 }
+pub type Stages = List<Stage> where not it.is_empty()
+
+// Each result of a stage goes to all of `next`.
+pub data Stage { name: Text, operation: Operation, next: List<Target> }
+pub type Operation = transform(Transform)
+
+// A replay relies on each of these giving the same results every time.
+pub type Transform =
+  | words
+  | split(Separator)
+  | upper
+  | lower
+  | prefix(Text)
+  | keep(Text)
+  | drop(Text)
+
+pub fn Transform.apply(self, text: Str) -> List<Text> {
+  match self {
+    :words => text.words().map(word => copy word)
+    :split(separator) => text.split_text(separator).map(part => copy part)
+    :upper => [unicode.upper(text)]
+    :lower => [unicode.lower(text)]
+    :prefix(start) => ["{start}{text}"]
+    :keep(wanted) => if text.contains(wanted) { [text] } else { [] }
+    :drop(unwanted) => if text.contains(unwanted) { [] } else { [text] }
+  }
+}
+
+// Makes a child of `parent` for each of this stage's results and each place that it sends to.
+pub fn Stage.children(self, parent: Piece, results: [Text]) -> List<Payload> {
+  var children = List<Payload>()
+  for text in results {
+    for target in @next {
+      piece = Piece { origin: parent.origin, path: parent.path + [children.size] }
+      children.push(Payload { target, piece, text })
+    }
+  }
+
+  children
+}
