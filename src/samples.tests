@@ -1,4 +1,5 @@
 // Short ways for tests to name things.
+import ./pipeline { Operation, Pipeline, Stage }
 import ./protocol { Attempt, Life, MessageId, source_life }
 import ./roster { Roster }
 
@@ -17,4 +18,15 @@ pub fn after_death_of(index: Size) -> Roster {
   var roster = Roster.new()
   roster.learn(worker(index, life: 2))
   roster
+}
+
+// A pipeline whose stages each send to the next, and the last to the output.
+pub fn chain(operations: [Operation]) -> Pipeline {
+  stages = List.filled_by(operations.size, at => Stage {
+    name: "stage{at + 1}",
+    operation: operations[at],
+    next: [if at + 1 < operations.size { :stage(at + 1) } else { :output }],
+  })
+
+  Pipeline { stages }
 }

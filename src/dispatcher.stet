@@ -1,0 +1,34 @@
+// Gives each new message an id, and chooses the node that will hold it.
+import ./pipeline { Pipeline }
+import ./protocol { Attempt, Life, Message, MessageId, Node, Payload }
+import ./roster { Roster }
+
+pub type Dispatcher { maker: Life, pub readonly last_serial: Size = 0 }
+
+pub fn Dispatcher.new(maker: Life) -> Dispatcher { Dispatcher { maker } }
+
+pub fn Dispatcher.address(
+  edit self,
+  take payload: Payload,
+  families: Set<Attempt>,
+  pipeline: Pipeline,
+  roster: Roster,
+) -> Message {
+  claim result.families == families
+
+  // No id is used twice, and none is the root's.
+  claim result.id.maker == @maker and result.id.serial == @last_serial
+  claim @last_serial == old @last_serial + 1
+
+  @last_serial += 1
+  holder = roster.latest(route(payload, @last_serial, pipeline))
+  Message { id: MessageId { maker: @maker, holder, serial: @last_serial }, families, payload }
+}
+
+// The workers take turns.
+fn route(payload: Payload, serial: Size, pipeline: Pipeline) -> Node {
+  match payload.target {
+    :output => :sink
+    :stage(_) => :worker((serial - 1) % pipeline.workers)
+  }
+}
