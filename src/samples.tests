@@ -1,6 +1,6 @@
 // Short ways for tests to name things.
 import ./pipeline { Operation, Pipeline, Stage }
-import ./protocol { Attempt, Life, MessageId, source_life }
+import ./protocol { Attempt, Life, Message, MessageId, Payload, Piece, source_life }
 import ./roster { Roster }
 
 pub fn worker(index: Size, life: Int = 1) -> Life { Life { node: :worker(index), number: life } }
@@ -29,4 +29,13 @@ pub fn chain(operations: [Operation]) -> Pipeline {
   })
 
   Pipeline { stages }
+}
+
+// The first message of an attempt.
+pub fn message(serial: Int, text: Str, input: Size, number: Int = 1) -> Message {
+  Message {
+    id: id(serial),
+    families: Set.of([attempt(input, number)]),
+    payload: Payload { target: :stage(0), piece: Piece { origin: :input(input) }, text },
+  }
 }

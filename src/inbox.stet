@@ -1,0 +1,36 @@
+// Lets each message in at most once, and answers a tracker that asks whether one ever came.
+import ./protocol { Descendant, Letter, MessageId }
+
+pub type Status = arrived | given_up
+
+pub type Inbox { pub readonly statuses: Map<MessageId, Status> = Map() }
+  // An answer is never taken back.
+  claim every method {
+    every id, status in old @statuses { @statuses.get(id) == status }
+  }
+
+pub fn Inbox.new() -> Inbox { Inbox {} }
+
+// Returns whether the message should be processed.
+pub fn Inbox.accept(edit self, id: MessageId) -> Bool {
+  claim result == not (old @statuses).has(id)
+  claim if result { @statuses.get(id) == :arrived }
+
+  if @statuses.has(id) { return false }
+  @statuses[id] = :arrived
+  true
+}
+
+// Each family of a joined message asks separately, and each has to get the same answer.
+pub fn Inbox.on_inquiry(edit self, message: Descendant) -> List<Letter> {
+  claim if (old @statuses).get(message.id) == :arrived {
+    result.is_empty()
+  } else {
+    result == [Letter.missing(message)] and @statuses.get(message.id) == :given_up
+  }
+
+  match @statuses.get_or_insert(message.id, :given_up) {
+    :arrived => []
+    :given_up => [:missing(message)]
+  }
+}
