@@ -46,3 +46,17 @@ pub type Letter =
   | missing(Descendant)  // It didn't arrive, and won't be accepted now.
   | complete(Attempt)    // A tracker tells the source to acknowledge the input.
   | replay(Descendant)   // A tracker asks the source to try again, since this was lost.
+  | restarted(Notice)    // A node tells another that it has died and started again.
+
+pub data Notice { started: Life, to: Life }
+
+pub fn Letter.recipient(self) -> Life {
+  match self {
+    :message(message) => message.id.holder
+    :report(report) => report.attempt.tracker
+    :inquiry(message) => message.id.holder
+    :missing(message) => message.attempt.tracker
+    :complete(_) | :replay(_) => source_life
+    :restarted(notice) => notice.to
+  }
+}
