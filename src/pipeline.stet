@@ -1,6 +1,6 @@
 // The stages that the user describes, and what each does to a message's text.
 import unicode
-import ./protocol { Payload, Piece, Target }
+import ./protocol { Node, Payload, Piece, Target }
 
 pub type NodeCount = Int where 1 <= it <= 10_000
 pub type Separator = Text where not it.is_empty()
@@ -8,6 +8,12 @@ pub type Separator = Text where not it.is_empty()
 // Every input enters at the first stage. A stage only sends to later ones, so families are finite.
 pub data Pipeline { stages: Stages, workers: NodeCount = 3, trackers: NodeCount = 2 }
 pub type Stages = List<Stage> where not it.is_empty()
+
+pub fn Pipeline.nodes(self) -> List<Node> {
+  [Node.source, :sink]
+    + List.filled_by(@workers, index => Node.worker(index))
+    + List.filled_by(@trackers, index => Node.tracker(index))
+}
 
 // Each result of a stage goes to all of `next`.
 pub data Stage { name: Text, operation: Operation, next: List<Target> }

@@ -14,6 +14,8 @@ pub type Worker {
 
 pub fn Worker.new(life: Life) -> Worker { Worker { dispatcher: Dispatcher.new(life) } }
 
+pub fn Worker.is_idle(self) -> Bool { @queue.is_empty() }
+
 pub fn Worker.on_message(edit self, take message: Message) {
   if @inbox.accept(message.id) { @queue.push_back(message) }
 }

@@ -1,0 +1,11 @@
+// What happened in a run, as an observer of every node saw it. No node reads this.
+import ./protocol { Attempt, MessageId }
+import ./source { Start }
+import ./step { Step }
+
+// Why an attempt was given up.
+pub type Cause = lost(MessageId) | tracker_died
+
+pub type Event = started(Start) | stepped(Step) | acknowledged(Attempt) | replayed(Attempt, Cause)
+
+pub data Entry { tick: Int, event: Event }

@@ -1,0 +1,62 @@
+// One life of one node: its role, on top of its link. All that it does comes back as effects.
+import ./history { Event }
+import ./link { Link, Packet }
+import ./pipeline { Pipeline }
+import ./protocol { Life }
+import ./role { Action, Alarm, Role }
+import ./roster { Roster }
+
+pub type Timer = resend(serial: Size) | alarm(Alarm)
+pub type Effect = transmit(Packet) | set_timer(ticks: Int, Timer) | note(Event)
+
+pub type Process {
+  pub readonly life: Life,
+  pub readonly role: Role,
+  roster: Roster,
+  link: Link,
+  timeout: Int,
+}
+
+// `timeout` is how many ticks to wait for a receipt.
+pub fn Process.new(life: Life, timeout: Int) -> Process {
+  Process { life, role: Role.new(life), roster: Roster.new(), link: Link.new(life), timeout }
+}
+
+pub fn Process.on_packet(edit self, packet: Packet, pipeline: Pipeline) -> List<Effect> {
+  match packet.content {
+    :receipt => {
+      @link.on_receipt(packet.serial)
+      []
+    }
+    :letter(letter) => {
+      if letter is :restarted(notice) { @roster.learn(notice.started) }
+      actions = @role.on_letter(letter, pipeline, @roster)
+      [Effect.transmit(packet.receipt())] + @perform(actions)
+    }
+  }
+}
+
+pub fn Process.on_timer(edit self, timer: Timer, pipeline: Pipeline) -> List<Effect> {
+  match timer {
+    :resend(serial) => @transmit(@link.on_timeout(serial, @roster) else return [])
+    :alarm(alarm) => @perform(@role.on_alarm(alarm, pipeline, @roster))
+  }
+}
+
+fn Process.perform(edit self, take actions: List<Action>) -> List<Effect> {
+  var effects = List<Effect>()
+  for action in take actions {
+    match take action {
+      :send(letter) => effects.append(@transmit(@link.send(letter)))
+      :set_alarm(ticks, alarm) => effects.push(:set_timer(ticks, :alarm(alarm)))
+      :note(event) => effects.push(:note(event))
+    }
+  }
+
+  effects
+}
+
+fn Process.transmit(self, take packet: Packet) -> List<Effect> {
+  serial = packet.serial
+  [:transmit(packet), :set_timer(@timeout, :resend(serial))]
+}

@@ -1,0 +1,111 @@
+// What each kind of node does about each letter and alarm. It answers with actions, and knows
+// nothing of packets or of the simulation.
+import ./history { Cause, Event }
+import ./pipeline { Pipeline }
+import ./protocol { Attempt, Letter, Life }
+import ./roster { Roster }
+import ./sink { Sink }
+import ./source { Source, Start }
+import ./step { Step }
+import ./tracker { Tracker }
+import ./worker { Worker }
+
+pub type Role = source(Source) | sink(Sink) | worker(Worker) | tracker(Tracker)
+pub type Alarm = input(Text) | work
+pub type Action = send(Letter) | set_alarm(ticks: Int, Alarm) | note(Event)
+
+// A worker processes one message in each tick.
+const work_next = Action.set_alarm(1, :work)
+
+pub fn Role.new(life: Life) -> Role {
+  match life.node {
+    :source => :source(Source.new())
+    :sink => :sink(Sink.new())
+    :worker(_) => :worker(Worker.new(life))
+    :tracker(_) => :tracker(Tracker.new())
+  }
+}
+
+pub fn Role.on_letter(
+  edit self,
+  letter: Letter,
+  pipeline: Pipeline,
+  roster: Roster,
+) -> List<Action> {
+  match edit self {
+    :source(source) => match letter {
+      :complete(attempt) => if source.on_complete(attempt) {
+        [:note(:acknowledged(attempt))]
+      } else {
+        []
+      }
+      :replay(lost) => replay(edit source, lost.attempt, :lost(lost.id), pipeline, roster)
+      :restarted(_) => source.untracked(roster)
+        .flat_map(attempt => replay(edit source, attempt, :tracker_died, pipeline, roster))
+      else => misdelivered()
+    }
+    :tracker(tracker) => send_all(match letter {
+      :report(report) => tracker.on_report(report, roster)
+      :missing(message) => tracker.on_missing(message)
+      :restarted(_) => tracker.on_death(roster)
+      else => misdelivered()
+    })
+    :worker(worker) => match letter {
+      :message(message) => {
+        was_idle = worker.is_idle()
+        worker.on_message(message)
+        if was_idle and not worker.is_idle() { [work_next] } else { [] }
+      }
+      :inquiry(message) => send_all(worker.inbox.on_inquiry(message))
+      :restarted(_) => []
+      else => misdelivered()
+    }
+    :sink(sink) => match letter {
+      :message(message) => publish(sink.on_message(message))
+      :inquiry(message) => send_all(sink.inbox.on_inquiry(message))
+      :restarted(_) => []
+      else => misdelivered()
+    }
+  }
+}
+
+pub fn Role.on_alarm(edit self, alarm: Alarm, pipeline: Pipeline, roster: Roster) -> List<Action> {
+  match alarm {
+    :input(text) => {
+      :source(source) = edit self else misdelivered()
+      launch(source.admit(text, pipeline, roster))
+    }
+    :work => {
+      :worker(worker) = edit self else misdelivered()
+      var actions = publish(worker.work(pipeline, roster))
+      if not worker.is_idle() { actions.push(work_next) }
+      actions
+    }
+  }
+}
+
+fn replay(
+  edit source: Source,
+  failed: Attempt,
+  cause: Cause,
+  pipeline: Pipeline,
+  roster: Roster,
+) -> List<Action> {
+  start = source.replay(failed, pipeline, roster) else return []
+  [Action.note(:replayed(failed, cause))] + launch(start)
+}
+
+fn launch(start: Start) -> List<Action> {
+  [Action.note(:started(start))] + send_all(start.letters())
+}
+
+fn publish(done: Step?) -> List<Action> {
+  step = done else return []
+  [Action.note(:stepped(step))] + send_all(step.letters())
+}
+
+fn send_all(letters: [Letter]) -> List<Action> { letters.map(letter => Action.send(letter)) }
+
+fn misdelivered() -> never {
+  panic("a letter or an alarm only goes to the kind of node that it's for")
+}

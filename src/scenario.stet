@@ -1,0 +1,10 @@
+// All that the user says about a run.
+import ./network { Network, Ticks }
+import ./pipeline { Pipeline }
+
+pub data Scenario {
+  pipeline: Pipeline,
+  inputs: List<Text>,
+  spacing: Ticks = 1,  // The time between one input and the next.
+  network: Network = Network {},
+}

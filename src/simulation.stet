@@ -1,0 +1,83 @@
+// Runs all the nodes over the simulated network, until nothing is left to happen. The same scenario
+// and seed always give the same run.
+import random
+import ./history { Entry }
+import ./link { Packet }
+import ./process { Effect, Process, Timer }
+import ./protocol { Life, Node, source_life }
+import ./scenario { Scenario }
+import ./sink { Output }
+
+pub data Run { history: List<Entry>, outputs: List<Output>, traffic: Traffic }
+pub data Traffic { sent: Size = 0, dropped: Size = 0, repeated: Size = 0 }
+
+type Happening = delivery(Packet) | timer(Life, Timer)
+
+// `order` keeps the happenings of one tick in the order that they were scheduled.
+data Scheduled { tick: Int, order: Size, happening: Happening }
+
+fn is_earlier(a: Scheduled, b: Scheduled) -> Bool { (a.tick, a.order) < (b.tick, b.order) }
+
+type World {
+  scenario: read Scenario,
+  rng: random.Rng,
+  now: Int = 0,
+  agenda: Heap<Scheduled> = Heap(),
+  scheduled_count: Size = 0,
+  running: Map<Life, Process> = Map(),
+  history: List<Entry> = [],
+  traffic: Traffic = Traffic {},
+}
+
+pub fn run(scenario: Scenario, seed: Int) -> Run {
+  var world = World { scenario, rng: random.new(seed) }
+  for node in scenario.pipeline.nodes() {
+    world.running[Life { node }] = Process.new(Life { node }, scenario.network.timeout())
+  }
+
+  for index, text in scenario.inputs {
+    world.schedule(index * scenario.spacing, :timer(source_life, :alarm(:input(text))))
+  }
+
+  while world.agenda.pop(is_earlier) is some(next) {
+    world.now = next.tick
+    world.happen(next.happening)
+  }
+
+  :sink(sink) = world.running[Life { node: :sink }].role else panic("the sink's role is fixed")
+  Run { outputs: sink.outputs, history: take world.history, traffic: world.traffic }
+}
+
+fn World.schedule(edit self, delay: Int, take happening: Happening) {
+  @agenda.push(Scheduled { tick: @now + delay, order: @scheduled_count, happening }, is_earlier)
+  @scheduled_count += 1
+}
+
+fn World.happen(edit self, happening: Happening) {
+  match happening {
+    :delivery(packet) => if edit @running.get(packet.to) is some(process) {
+      @apply(packet.to, process.on_packet(packet, @scenario.pipeline))
+    }
+    :timer(life, timer) => if edit @running.get(life) is some(process) {
+      @apply(life, process.on_timer(timer, @scenario.pipeline))
+    }
+  }
+}
+
+fn World.apply(edit self, life: Life, take effects: List<Effect>) {
+  for effect in take effects {
+    match take effect {
+      :transmit(packet) => @transmit(packet)
+      :set_timer(ticks, timer) => @schedule(ticks, :timer(life, timer))
+      :note(event) => @history.push(Entry { tick: @now, event })
+    }
+  }
+}
+
+fn World.transmit(edit self, packet: Packet) {
+  delays = @scenario.network.carry(edit @rng)
+  @traffic.sent += 1
+  if delays.is_empty() { @traffic.dropped += 1 }
+  if delays.size > 1 { @traffic.repeated += 1 }
+  for delay in delays { @schedule(delay, :delivery(packet)) }
+}
