@@ -1,11 +1,17 @@
 // What happened in a run, as an observer of every node saw it. No node reads this.
-import ./protocol { Attempt, MessageId }
+import ./protocol { Attempt, Life, MessageId }
 import ./source { Start }
 import ./step { Step }
 
 // Why an attempt was given up.
 pub type Cause = lost(MessageId) | tracker_died
 
-pub type Event = started(Start) | stepped(Step) | acknowledged(Attempt) | replayed(Attempt, Cause)
+pub type Event =
+  | started(Start)
+  | stepped(Step)
+  | acknowledged(Attempt)
+  | replayed(Attempt, Cause)
+  | died(Life)
+  | restarted(Life)
 
 pub data Entry { tick: Int, event: Event }

@@ -1,8 +1,8 @@
-// One life of one node: its role, on top of its link. All that it does comes back as effects.
+// One node: its role, on top of its link. All that it does comes back as effects.
 import ./history { Event }
 import ./link { Link, Packet }
 import ./pipeline { Pipeline }
-import ./protocol { Life }
+import ./protocol { Life, Notice }
 import ./role { Action, Alarm, Role }
 import ./roster { Roster }
 
@@ -20,6 +20,18 @@ pub type Process {
 // `timeout` is how many ticks to wait for a receipt.
 pub fn Process.new(life: Life, timeout: Int) -> Process {
   Process { life, role: Role.new(life), roster: Roster.new(), link: Link.new(life), timeout }
+}
+
+// Begins a node's next life with the supervisor's roster, and announces that to every other node.
+pub fn Process.restart(edit self, roster: Roster, pipeline: Pipeline) -> List<Effect> {
+  @life = roster.latest(@life.node)
+  @role = Role.new(@life)
+  @roster = roster
+  @link = Link.new(@life)
+  notices = pipeline.nodes()
+    .filter(node => node != @life.node)
+    .map(node => Action.send(:restarted(Notice { started: @life, to: roster.latest(node) })))
+  @perform(notices)
 }
 
 pub fn Process.on_packet(edit self, packet: Packet, pipeline: Pipeline) -> List<Effect> {

@@ -1,17 +1,18 @@
 // Runs all the nodes over the simulated network, until nothing is left to happen. The same scenario
 // and seed always give the same run.
 import random
-import ./history { Entry }
+import ./history { Entry, Event }
 import ./link { Packet }
 import ./process { Effect, Process, Timer }
 import ./protocol { Life, Node, source_life }
+import ./roster { Roster }
 import ./scenario { Scenario }
 import ./sink { Output }
 
 pub data Run { history: List<Entry>, outputs: List<Output>, traffic: Traffic }
 pub data Traffic { sent: Size = 0, dropped: Size = 0, repeated: Size = 0 }
 
-type Happening = delivery(Packet) | timer(Life, Timer)
+type Happening = delivery(Packet) | timer(Life, Timer) | kill(Node) | restart(Node)
 
 // `order` keeps the happenings of one tick in the order that they were scheduled.
 data Scheduled { tick: Int, order: Size, happening: Happening }
@@ -25,6 +26,8 @@ type World {
   agenda: Heap<Scheduled> = Heap(),
   scheduled_count: Size = 0,
   running: Map<Life, Process> = Map(),
+  down: Map<Node, Process> = Map(),
+  roster: Roster = Roster.new(),  // The supervisor's, which is always up to date.
   history: List<Entry> = [],
   traffic: Traffic = Traffic {},
 }
@@ -35,6 +38,7 @@ pub fn run(scenario: Scenario, seed: Int) -> Run {
     world.running[Life { node }] = Process.new(Life { node }, scenario.network.timeout())
   }
 
+  for kill in scenario.kills { world.schedule(kill.tick, :kill(kill.node)) }
   for index, text in scenario.inputs {
     world.schedule(index * scenario.spacing, :timer(source_life, :alarm(:input(text))))
   }
@@ -61,15 +65,39 @@ fn World.happen(edit self, happening: Happening) {
     :timer(life, timer) => if edit @running.get(life) is some(process) {
       @apply(life, process.on_timer(timer, @scenario.pipeline))
     }
+    :kill(node) => @kill(node)
+    :restart(node) => @restart(node)
   }
 }
+
+fn World.kill(edit self, node: Node) {
+  life = @roster.latest(node)
+  process = @running.swap_remove(life) else return  // It's already down.
+  @down[node] = process
+  @note(:died(life))
+
+  // The supervisor lets the node's last packets land first. If news of the death overtook a report,
+  // a tracker would replay work that had been done.
+  @schedule(@scenario.network.delay.longest + 1, :restart(node))
+}
+
+fn World.restart(edit self, node: Node) {
+  var process = @down.swap_remove(node) else panic("a restart follows a death")
+  life = Life { node, number: process.life.number + 1 }
+  @roster.learn(life)
+  @note(:restarted(life))
+  @apply(life, process.restart(@roster, @scenario.pipeline))
+  @running[life] = process
+}
+
+fn World.note(edit self, take event: Event) { @history.push(Entry { tick: @now, event }) }
 
 fn World.apply(edit self, life: Life, take effects: List<Effect>) {
   for effect in take effects {
     match take effect {
       :transmit(packet) => @transmit(packet)
       :set_timer(ticks, timer) => @schedule(ticks, :timer(life, timer))
-      :note(event) => @history.push(Entry { tick: @now, event })
+      :note(event) => @note(event)
     }
   }
 }
