@@ -1,0 +1,91 @@
+// Gathers the messages at a worker's joins into groups.
+import ./journal { Journal }
+import ./network { Ticks }
+import ./protocol { Attempt, Message, MessageId, Piece }
+
+pub type GroupSize = Int where it >= 2
+pub type KeyEnd = Text where not it.is_empty()
+
+// Joins `size` messages that have the same key, or fewer once the first has waited `wait` ticks.
+pub data JoinRule { size: GroupSize, key_end: KeyEnd? = none, wait: Ticks? = none }
+
+// The key is the text before `key_end`. If the rule has none, all messages have the same key.
+pub fn JoinRule.key(self, text: Str) -> Text {
+  key_end = @key_end else return ""
+  text.cut_text(key_end).0
+}
+
+pub data BatchKey { stage: Size, key: Text }
+
+// Names one batch, so that its alarm can't close a later one that has the same key.
+pub data Deadline { batch: BatchKey, opened_by: MessageId }
+
+// A group that's still filling. A piece counts once, however many attempts have brought it.
+type Batch { messages: List<Message> = [], texts: Map<Piece, Text> = Map() }
+
+pub data Joined { parts: List<Message>, group: Size, text: Text }
+
+pub type Answer =
+  | opened(Deadline)  // It waits, as the first of its batch.
+  | held              // It waits with others.
+  | joined(Joined)
+  | rebuilt(Joined)  // An earlier attempt's copy of it was joined, so it needs no partners.
+  | already_joined   // The same, and each of its families has that joined message already.
+
+pub type Joiner {
+  journal: Journal = Journal.new(),
+  batches: Map<BatchKey, Batch> = Map(),
+  // The attempts that each group has been sent to. Without this, a replay that brought back n parts
+  // of one group would rebuild it n times, and each later join would multiply that.
+  served: Map<Size, Set<Attempt>> = Map(),
+}
+
+pub fn Joiner.new() -> Joiner { Joiner {} }
+
+// Forgets all that isn't on disk.
+pub fn Joiner.restart(edit self) {
+  @batches.clear()
+  @served.clear()
+}
+
+pub fn Joiner.offer(edit self, message: Message, stage: Size, rule: JoinRule) -> Answer {
+  payload = message.payload
+  if @journal.group_of.get(payload.piece) is some(group) {
+    if @served.get(group) is some(served) and served.has_all(message.families) {
+      return :already_joined
+    }
+
+    return :rebuilt(@serve(group, [message]))
+  }
+
+  key = BatchKey { stage, key: rule.key(payload.text) }
+  edit batch = @batches.get_or_insert(key, Batch {})
+  batch.messages.push(message)
+  batch.texts[payload.piece] = payload.text
+  if batch.texts.size == rule.size { return :joined(@close(key)) }
+  if batch.messages.size == 1 {
+    :opened(Deadline { batch: key, opened_by: message.id })
+  } else {
+    :held
+  }
+}
+
+// Joins whatever the batch has, unless it has filled up in the meantime.
+pub fn Joiner.on_deadline(edit self, deadline: Deadline) -> Joined? {
+  batch = try @batches.get(deadline.batch)
+  if batch.messages[0].id == deadline.opened_by { @close(deadline.batch) } else { none }
+}
+
+fn Joiner.close(edit self, key: BatchKey) -> Joined {
+  Batch { messages, texts } = @batches.swap_remove(key) else panic("only an open batch is closed")
+
+  // Sorting keeps the order of arrival out of the text.
+  group = @journal.record(texts.keys(), texts.values().sorted().join("+"))
+  @serve(group, messages)
+}
+
+fn Joiner.serve(edit self, group: Size, take parts: List<Message>) -> Joined {
+  edit served = @served.get_or_insert(group, Set())
+  for part in parts { served.add_all(part.families) }
+  Joined { parts, group, text: @journal.texts[group] }
+}

@@ -1,0 +1,38 @@
+// The groups that a worker has joined. This is all that a worker keeps on disk. Without it, a
+// replayed message could be grouped with new partners, and reach the outputs a second time.
+import ./protocol { Piece }
+
+pub type Journal {
+  pub readonly group_of: Map<Piece, Size> = Map(),
+  pub readonly texts: List<Text> = [],  // Each group's joined text.
+}
+  claim every _, group in @group_of { group < @texts.size }
+  // A piece never moves to a second group, and a group's text never changes.
+  claim every method { (old @texts).is_prefix_of(@texts) }
+  claim every method {
+    every piece: Piece {
+      if (old @group_of).get(piece) is some(group) { @group_of.get(piece) == group }
+    }
+  }
+
+pub fn Journal.new() -> Journal { Journal {} }
+
+// Returns the new group's number.
+pub fn Journal.record(edit self, members: [Piece], take text: Text) -> Size {
+  require members.all(piece => not @group_of.has(piece))
+  claim result == old @texts.size and @texts == old @texts + [old text]
+  claim every piece in members { @group_of.get(piece) == result }
+
+  group = @texts.size
+  @texts.push(text)
+  for at, piece in members {
+    invariant every other: Piece {
+      @group_of.get(other)
+        == if members[..at].has(other) { group } else { (old @group_of).get(other) }
+    }
+
+    @group_of[piece] = group
+  }
+
+  group
+}
