@@ -8,6 +8,7 @@ import ./simulation { Run }
 type Audit {
   ancestors: Map<MessageId, Set<Attempt>> = Map(),
   finished: Set<MessageId> = Set(),
+  held: Set<MessageId> = Set(),
   latest: Map<Int, Attempt> = Map(),
   acknowledged: Set<Int> = Set(),
   dead: Set<Life> = Set(),
@@ -42,6 +43,7 @@ pub fn check_rules(scenario: Scenario, run: Run) {
 
         for child in step.created { expect audit.ancestors.put(child.id, ancestors) is none }
       }
+      :held(id) => expect audit.held.add(id)
       // Rules 1 and 4.
       :acknowledged(attempt) => {
         expect audit.latest[attempt.input] == attempt
@@ -57,8 +59,14 @@ pub fn check_rules(scenario: Scenario, run: Run) {
     }
   }
 
-  // Rules 2 and 6: with rule 1, this can only hold if every loss was replayed.
-  expect audit.acknowledged.size == scenario.inputs.size
+  // Rules 2 and 6: all that can keep an input from being acknowledged is a join that isn't full.
+  expect audit.latest.size == scenario.inputs.size
+  for input, attempt in audit.latest {
+    if audit.acknowledged.has(input) { continue }
+    left = audit.unfinished(attempt)
+    expect not left.is_empty() and not audit.dead.has(attempt.tracker)
+    expect left.all(id => audit.held.has(id) and not audit.dead.has(id.holder))
+  }
 }
 
 fn Audit.is_justified(

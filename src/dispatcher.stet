@@ -1,4 +1,5 @@
 // Gives each new message an id, and chooses the node that will hold it.
+import fnv
 import ./pipeline { Pipeline }
 import ./protocol { Attempt, Life, Message, MessageId, Node, Payload }
 import ./roster { Roster }
@@ -25,10 +26,14 @@ pub fn Dispatcher.address(
   Message { id: MessageId { maker: @maker, holder, serial: @last_serial }, families, payload }
 }
 
-// The workers take turns.
+// A join's key always goes to the same worker, which has its journal. Otherwise they take turns.
 fn route(payload: Payload, serial: Size, pipeline: Pipeline) -> Node {
-  match payload.target {
-    :output => :sink
-    :stage(_) => :worker((serial - 1) % pipeline.workers)
+  :stage(index) = payload.target else return :sink
+  stage = pipeline.stages[index]
+  turn = match stage.operation {
+    :transform(_) => serial - 1
+    :join(rule) => Int(fnv.hash_32("{stage.name} {rule.key(payload.text)}"))
   }
+
+  :worker(turn % pipeline.workers)
 }

@@ -9,6 +9,7 @@ pub type Cause = lost(MessageId) | tracker_died
 pub type Event =
   | started(Start)
   | stepped(Step)
+  | held(MessageId)  // It began to wait at a join.
   | acknowledged(Attempt)
   | replayed(Attempt, Cause)
   | died(Life)

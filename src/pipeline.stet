@@ -1,5 +1,6 @@
 // The stages that the user describes, and what each does to a message's text.
 import unicode
+import ./joiner { JoinRule }
 import ./protocol { Node, Payload, Piece, Target }
 
 pub type NodeCount = Int where 1 <= it <= 10_000
@@ -17,7 +18,7 @@ pub fn Pipeline.nodes(self) -> List<Node> {
 
 // Each result of a stage goes to all of `next`.
 pub data Stage { name: Text, operation: Operation, next: List<Target> }
-pub type Operation = transform(Transform)
+pub type Operation = transform(Transform) | join(JoinRule)
 
 // A replay relies on each of these giving the same results every time.
 pub type Transform =

@@ -25,7 +25,7 @@ pub fn Process.new(life: Life, timeout: Int) -> Process {
 // Begins a node's next life with the supervisor's roster, and announces that to every other node.
 pub fn Process.restart(edit self, roster: Roster, pipeline: Pipeline) -> List<Effect> {
   @life = roster.latest(@life.node)
-  @role = Role.new(@life)
+  @role.restart(@life)
   @roster = roster
   @link = Link.new(@life)
   notices = pipeline.nodes()

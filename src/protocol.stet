@@ -24,7 +24,7 @@ pub type Target = stage(Size) | output
 // What a message is, whichever attempt made it. `path` says which child it is at each stage since
 // its origin, so a replay makes the same pieces again, and equal texts are still different pieces.
 pub data Piece { origin: Origin, path: List<Size> = [] }
-pub type Origin = input(Size)
+pub type Origin = input(Size) | group(joined_by: Node, number: Size)
 
 pub data Payload { target: Target, piece: Piece, text: Text }
 

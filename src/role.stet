@@ -1,6 +1,7 @@
 // What each kind of node does about each letter and alarm. It answers with actions, and knows
 // nothing of packets or of the simulation.
 import ./history { Cause, Event }
+import ./joiner { Deadline }
 import ./pipeline { Pipeline }
 import ./protocol { Attempt, Letter, Life }
 import ./roster { Roster }
@@ -8,10 +9,10 @@ import ./sink { Sink }
 import ./source { Source, Start }
 import ./step { Step }
 import ./tracker { Tracker }
-import ./worker { Worker }
+import ./worker { Progress, Worker }
 
 pub type Role = source(Source) | sink(Sink) | worker(Worker) | tracker(Tracker)
-pub type Alarm = input(Text) | work
+pub type Alarm = input(Text) | work | deadline(Deadline)
 pub type Action = send(Letter) | set_alarm(ticks: Int, Alarm) | note(Event)
 
 // A worker processes one message in each tick.
@@ -24,6 +25,10 @@ pub fn Role.new(life: Life) -> Role {
     :worker(_) => :worker(Worker.new(life))
     :tracker(_) => :tracker(Tracker.new())
   }
+}
+
+pub fn Role.restart(edit self, life: Life) {
+  if edit self is :worker(worker) { worker.restart(life) } else { self = Role.new(life) }
 }
 
 pub fn Role.on_letter(
@@ -77,9 +82,14 @@ pub fn Role.on_alarm(edit self, alarm: Alarm, pipeline: Pipeline, roster: Roster
     }
     :work => {
       :worker(worker) = edit self else misdelivered()
-      var actions = publish(worker.work(pipeline, roster))
+      progress = worker.work(pipeline, roster) else panic("this alarm is set for a queued message")
+      var actions = follow_up(progress)
       if not worker.is_idle() { actions.push(work_next) }
       actions
+    }
+    :deadline(deadline) => {
+      :worker(worker) = edit self else misdelivered()
+      publish(worker.on_deadline(deadline, pipeline, roster))
     }
   }
 }
@@ -97,6 +107,14 @@ fn replay(
 
 fn launch(start: Start) -> List<Action> {
   [Action.note(:started(start))] + send_all(start.letters())
+}
+
+fn follow_up(take progress: Progress) -> List<Action> {
+  match take progress {
+    :stepped(step) => publish(step)
+    :held(id, none) => [:note(:held(id))]
+    :held(id, some((ticks, deadline))) => [:note(:held(id)), :set_alarm(ticks, :deadline(deadline))]
+  }
 }
 
 fn publish(done: Step?) -> List<Action> {

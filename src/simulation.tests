@@ -1,6 +1,8 @@
 import ./audit { check_rules }
+import ./joiner { JoinRule }
 import ./network { Delay, Network }
 import ./pipeline { Pipeline, Stage }
+import ./protocol { Target }
 import ./samples { chain }
 import ./scenario { Kill }
 
@@ -15,6 +17,8 @@ fn Run.replayed_inputs(self) -> List<Int> {
     })
     .sorted()
 }
+
+fn Run.acknowledged_count(self) -> Int { @history.count(entry => entry.event is :acknowledged(_)) }
 
 fn checked_run(scenario: Scenario, seed: Int = 1) -> Run {
   result = run(scenario, seed)
@@ -98,4 +102,68 @@ test "whatever dies, a branching pipeline keeps the rules and gives the same out
   plain = Scenario { pipeline: Pipeline { stages }, inputs: ["a-a b", "", "b", "c-d"] }
   expect checked_run(with_faults(plain, edit rng), seed).texts()
     == "A A A-A B B B B C C-D D a a b b c d".words().map(word => copy word)
+}
+
+fn orders(inputs: [Text]) -> Scenario {
+  by_customer = JoinRule { size: 2, key_end: ":" }
+  pipeline = chain([:transform(:words), :join(by_customer), :transform(:upper)])
+  Scenario { pipeline, inputs, network: steady }
+}
+
+test "losing a joined message replays both of its inputs" {
+  scenario = orders(["ann:tea", "ann:jam"])
+  calm = checked_run(scenario)
+  joined = calm.history.first_where(
+    entry => entry.event is :stepped(step) and step.outcome == :joined
+  ) else panic("they're joined")
+  :stepped(step) = joined.event else panic("it's a step")
+
+  kill = Kill { node: step.created[0].id.holder.node, tick: joined.tick + 1 }
+  result = checked_run(Scenario { ..scenario, kills: [kill] })
+  expect result.replayed_inputs() == [0, 1] and result.texts() == ["ANN:JAM+ANN:TEA"]
+}
+
+test "an input isn't acknowledged while one of its messages waits for a partner" {
+  result = checked_run(orders(["ann:tea bo:pie", "ann:jam"]))
+  expect result.acknowledged_count() == 1 and result.texts() == ["ANN:JAM+ANN:TEA"]
+}
+
+test "whatever dies, joins by key keep the rules and give the same outputs" (seed: Int) {
+  var rng = random.new(seed)
+  plain = orders(["a:1 b:1 c:1", "a:2", "b:2 d:1 d:1", "c:2 e:1"])
+  result = checked_run(with_faults(plain, edit rng), seed)
+  expect result.texts() == ["A:1+A:2", "B:1+B:2", "C:1+C:2", "D:1+D:1"]
+  expect result.acknowledged_count() == 3
+}
+
+// Which words are grouped depends on timing here, so this counts the words in all the outputs. A
+// word has to come out once for each route from the first stage to the output.
+test "whatever dies, and however the stages branch and join, no word is lost or doubled" (
+  seed: Int,
+) {
+  var rng = random.new(seed)
+  stage_count = rng.between(2, 5)
+  var stages = List<Stage>(), routes = List.filled(stage_count + 1, 0)
+  routes[0] = 1
+  for index in 0..stage_count {
+    next = List.filled_by(rng.between(1, 2), _ => rng.between(index + 1, stage_count))
+    for later in next { routes[later] += routes[index] }
+    rule = JoinRule { size: rng.between(2, 4), wait: rng.below(20) }
+    stages.push(Stage {
+      name: "stage{index}",
+      operation: if rng.chance(0.5) { :join(rule) } else { :transform(:split("+")) },
+      next: next.map(later => if later == stage_count {
+        Target.output
+      } else {
+        Target.stage(later)
+      }),
+    })
+  }
+
+  plain = Scenario { pipeline: Pipeline { stages }, inputs: ["a+b", "c", "d+e+f", "g"] }
+  result = checked_run(with_faults(plain, edit rng), seed)
+  expect result.acknowledged_count() == 4
+  words = result.texts().flat_map(text => text.split('+').map(word => copy word))
+  expect words.sorted().join("")
+    == "abcdefg".char_list().map(c => "{c}".repeat(routes[stage_count])).join("")
 }

@@ -33,10 +33,8 @@ pub fn Sink.on_message(edit self, message: Message) -> Step? {
 
   if not @inbox.accept(message.id) { return none }
   payload = message.payload
-  if not @written.add(payload.piece) {
-    return Step { outcome: :already_written, finished: [message] }
-  }
+  if not @written.add(payload.piece) { return Step.childless(:already_written, message) }
 
   @outputs.push(Output { piece: payload.piece, text: payload.text })
-  Step { outcome: :written, finished: [message] }
+  Step.childless(:written, message)
 }

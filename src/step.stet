@@ -1,31 +1,65 @@
 // One piece of work by a worker or the sink, and the letters that it leads to.
-import ./protocol { Attempt, Letter, Message, MessageId, Report }
+import ./dispatcher { Dispatcher }
+import ./pipeline { Pipeline }
+import ./protocol { Attempt, Letter, Message, Payload, Report }
+import ./roster { Roster }
 
-pub type Outcome = transformed | written | already_written
+pub type Outcome = transformed | joined | rebuilt | already_joined | written | already_written
 
-pub data Step { outcome: Outcome, finished: List<Message>, created: List<Message> = [] }
-
-// One report for each family of each message that finished.
-pub fn Step.reports(self) -> List<Report> {
-  // No report leaves out a child, and none is about a message that hasn't finished.
-  claim every report in result {
-    @finished.any(parent => parent.id == report.finished) and every child in @created {
-      if child.families.has(report.attempt) { report.created.has(child.id) }
+pub type Step {
+  pub readonly outcome: Outcome,
+  pub readonly finished: List<Message>,
+  pub readonly created: List<Message>,
+}
+  // A message belongs to every family of every message that it was made from, and to no other.
+  claim every child in @created {
+    every attempt: Attempt {
+      child.families.has(attempt) == is_in_family(@finished, attempt)
     }
   }
 
-  var reports = List<Report>()
-  for parent in @finished {
-    for attempt in parent.families {
-      reports.push(Report { attempt, finished: parent.id, created: @children_in(attempt) })
-    }
-  }
-
-  reports
+spec fn is_in_family(messages: [Message], attempt: Attempt) -> Bool {
+  any message in messages { message.families.has(attempt) }
 }
 
-fn Step.children_in(self, attempt: Attempt) -> List<MessageId> {
-  @created.filter(child => child.families.has(attempt)).map(child => child.id)
+pub fn Step.childless(outcome: Outcome, message: Message) -> Step {
+  Step { outcome, finished: [message], created: [] }
+}
+
+pub fn Step.new(
+  outcome: Outcome,
+  finished: [Message],
+  children: [Payload],
+  edit dispatcher: Dispatcher,
+  pipeline: Pipeline,
+  roster: Roster,
+) -> Step {
+  var families = Set<Attempt>()
+  for parent in finished { families.add_all(parent.families) }
+  created = children.map(child => dispatcher.address(child, families, pipeline, roster))
+  Step { outcome, finished, created }
+}
+
+pub fn Step.reports(self) -> List<Report> {
+  // Each family of each finished message gets a report.
+  claim every parent in @finished {
+    every attempt in parent.families {
+      any report in result { report.attempt == attempt and report.finished == parent.id }
+    }
+  }
+
+  // No report is about anything else, and none leaves out a child.
+  claim every report in result {
+    any parent in @finished {
+      parent.id == report.finished and parent.families.has(report.attempt)
+    }
+  }
+
+  claim every report in result { report.created == @created.map(child => child.id) }
+
+  created = @created.map(child => child.id)
+  @finished.flat_map(parent => parent.families.keys()
+    .map(attempt => Report { attempt, finished: parent.id, created }))
 }
 
 pub fn Step.letters(self) -> List<Letter> {

@@ -1,18 +1,34 @@
 // A worker queues the messages that it's sent, and runs them through their stages one at a time.
 import ./dispatcher { Dispatcher }
 import ./inbox { Inbox }
+import ./joiner { Deadline, Joined, Joiner }
 import ./pipeline { Pipeline }
-import ./protocol { Life, Message }
+import ./protocol { Life, Message, MessageId, Node, Piece }
 import ./roster { Roster }
-import ./step { Step }
+import ./step { Outcome, Step }
 
 pub type Worker {
+  node: Node,
   pub inbox: Inbox = Inbox.new(),
   queue: Deque<Message> = Deque(),
+  joiner: Joiner = Joiner.new(),
   dispatcher: Dispatcher,
 }
 
-pub fn Worker.new(life: Life) -> Worker { Worker { dispatcher: Dispatcher.new(life) } }
+// A message that waits at a join stays unfinished, so its input is replayed if this worker dies.
+pub type Progress = stepped(Step) | held(MessageId, alarm: (Int, Deadline)?)
+
+pub fn Worker.new(life: Life) -> Worker {
+  Worker { node: life.node, dispatcher: Dispatcher.new(life) }
+}
+
+// Only the joins' journal outlives a death.
+pub fn Worker.restart(edit self, life: Life) {
+  @inbox = Inbox.new()
+  @queue.clear()
+  @joiner.restart()
+  @dispatcher = Dispatcher.new(life)
+}
 
 pub fn Worker.is_idle(self) -> Bool { @queue.is_empty() }
 
@@ -21,12 +37,43 @@ pub fn Worker.on_message(edit self, take message: Message) {
 }
 
 // Processes the message that has been queued the longest, if there is one.
-pub fn Worker.work(edit self, pipeline: Pipeline, roster: Roster) -> Step? {
+pub fn Worker.work(edit self, pipeline: Pipeline, roster: Roster) -> Progress? {
   message = try @queue.pop_front()
   :stage(index) = message.payload.target else panic("only the sink is sent outputs")
   stage = pipeline.stages[index]
-  :transform(transform) = stage.operation
-  children = stage.children(message.payload.piece, transform.apply(message.payload.text))
-  created = children.map(child => @dispatcher.address(child, message.families, pipeline, roster))
-  Step { outcome: :transformed, finished: [message], created }
+  match stage.operation {
+    :transform(transform) => {
+      children = stage.children(message.payload.piece, transform.apply(message.payload.text))
+      :stepped(Step.new(:transformed, [message], children, edit @dispatcher, pipeline, roster))
+    }
+    :join(rule) => match @joiner.offer(message, index, rule) {
+      :opened(deadline) => :held(message.id, rule.wait.map(ticks => (Int(ticks), deadline)))
+      :held => :held(message.id, none)
+      :joined(joined) => :stepped(@pass_on(:joined, joined, index, pipeline, roster))
+      :rebuilt(joined) => :stepped(@pass_on(:rebuilt, joined, index, pipeline, roster))
+      :already_joined => :stepped(Step.childless(:already_joined, message))
+    }
+  }
+}
+
+pub fn Worker.on_deadline(
+  edit self,
+  deadline: Deadline,
+  pipeline: Pipeline,
+  roster: Roster,
+) -> Step? {
+  @pass_on(:joined, try @joiner.on_deadline(deadline), deadline.batch.stage, pipeline, roster)
+}
+
+fn Worker.pass_on(
+  edit self,
+  outcome: Outcome,
+  joined: Joined,
+  stage: Size,
+  pipeline: Pipeline,
+  roster: Roster,
+) -> Step {
+  piece = Piece { origin: :group(@node, joined.group) }
+  children = pipeline.stages[stage].children(piece, [joined.text])
+  Step.new(outcome, joined.parts, children, edit @dispatcher, pipeline, roster)
 }

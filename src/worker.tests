@@ -6,7 +6,7 @@ test "a split reports its message and all the children in one report, even if it
   var node = Worker.new(worker(0))
   for _ in 0..2 { node.on_message(message(1, "a b", input: 0)) }
 
-  step = node.work(pipeline, Roster.new()) else panic("a message is queued")
+  some(:stepped(step)) = node.work(pipeline, Roster.new()) else panic("a message is queued")
   children = [id(1, worker(0), maker: worker(0)), id(2, worker(1), maker: worker(0))]
   expect step.created.map(child => copy child.payload.text) == ["a", "b"]
   expect step.reports() == [Report { attempt: attempt(0), finished: id(1), created: children }]
@@ -20,7 +20,8 @@ test "a message that's filtered out is reported to each of its families, with no
     families: Set.of([attempt(0), attempt(1)]),
   })
 
-  step = node.work(chain([:transform(:drop("a"))]), Roster.new()) else panic("a message is queued")
+  some(:stepped(step)) =
+    node.work(chain([:transform(:drop("a"))]), Roster.new()) else panic("a message is queued")
   expect step.letters() == [0, 1].map(input => Letter.report(Report {
     attempt: attempt(input),
     finished: id(1),
