@@ -1,13 +1,13 @@
 // Gathers the messages at a worker's joins into groups.
 import ./journal { Journal }
 import ./network { Ticks }
+import ./pipeline { Separator }
 import ./protocol { Attempt, Message, MessageId, Piece }
 
 pub type GroupSize = Int where it >= 2
-pub type KeyEnd = Text where not it.is_empty()
 
 // Joins `size` messages that have the same key, or fewer once the first has waited `wait` ticks.
-pub data JoinRule { size: GroupSize, key_end: KeyEnd? = none, wait: Ticks? = none }
+pub data JoinRule { size: GroupSize, key_end: Separator? = none, wait: Ticks? = none }
 
 // The key is the text before `key_end`. If the rule has none, all messages have the same key.
 pub fn JoinRule.key(self, text: Str) -> Text {

@@ -6,8 +6,16 @@ import ./protocol { Node, Payload, Piece, Target }
 pub type NodeCount = Int where 1 <= it <= 10_000
 pub type Separator = Text where not it.is_empty()
 
+pub const default_workers = 3
+pub const default_trackers = 2
+
 // Every input enters at the first stage. A stage only sends to later ones, so families are finite.
-pub data Pipeline { stages: Stages, workers: NodeCount = 3, trackers: NodeCount = 2 }
+pub data Pipeline {
+  stages: Stages,
+  workers: NodeCount = default_workers,
+  trackers: NodeCount = default_trackers,
+}
+
 pub type Stages = List<Stage> where not it.is_empty()
 
 pub fn Pipeline.nodes(self) -> List<Node> {

@@ -3,6 +3,17 @@
 // Workers, trackers and inputs are counted from 0 in the code, and from 1 for the user.
 pub type Node = source | sink | worker(Size) | tracker(Size)
 
+pub Node is Shown {
+  fn text(self) -> Text {
+    match self {
+      :source => "the source"
+      :sink => "the sink"
+      :worker(index) => "worker {index + 1}"
+      :tracker(index) => "tracker {index + 1}"
+    }
+  }
+}
+
 // A node between one start and its next death. A restart begins a new life, with an empty memory.
 pub data Life { node: Node, number: Int = 1 }
 

@@ -3,10 +3,12 @@ import ./network { Network, Ticks }
 import ./pipeline { Pipeline }
 import ./protocol { Node }
 
+pub const default_spacing = 1
+
 pub data Scenario {
   pipeline: Pipeline,
   inputs: List<Text>,
-  spacing: Ticks = 1,  // The time between one input and the next.
+  spacing: Ticks = default_spacing,  // The time between one input and the next.
   network: Network = Network {},
   kills: List<Kill> = [],
 }

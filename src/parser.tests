@@ -1,0 +1,87 @@
+test "a scenario with every instruction" {
+  text = """
+    # Settings may come after the lines that need them.
+    kill worker 4 at 12
+    kill tracker 1 at 0
+    workers 4
+    trackers 1
+    spacing 7
+    delay 2..9
+    loss 10%
+    repeat 20
+
+    stage items split ", " -> pack output
+    stage arrows split "->"
+    stage pack join 2 wait 30 by :
+      input it's #1,  really
+    input
+    """
+  stages = [
+    Stage { name: "items", operation: :transform(:split(", ")), next: [:stage(2), :output] },
+    Stage { name: "arrows", operation: :transform(:split("->")), next: [:stage(2)] },
+    Stage {
+      name: "pack",
+      operation: :join(JoinRule { size: 2, key_end: ":", wait: 30 }),
+      next: [:output],
+    },
+  ]
+  expect parse(text) == Scenario {
+    pipeline: Pipeline { stages, workers: 4, trackers: 1 },
+    inputs: ["it's #1,  really", ""],
+    spacing: 7,
+    network: Network { delay: Delay { shortest: 2, longest: 9 }, loss: 10, repeat: 20 },
+    kills: [Kill { node: :worker(3), tick: 12 }, Kill { node: :tracker(0), tick: 0 }],
+  }
+}
+
+fn operation(text: Str) -> Operation { parse("stage s {text}").pipeline.stages[0].operation }
+
+test operation {
+  "words"       => :transform(:words)
+  "upper"       => :transform(:upper)
+  "lower"       => :transform(:lower)
+  "prefix 'a '" => :transform(:prefix("a "))
+  "keep a"      => :transform(:keep("a"))
+  "drop a"      => :transform(:drop("a"))
+  "join 3"      => :join(JoinRule { size: 3, key_end: none, wait: none })
+}
+
+test "a byte-order mark and Windows line ends are ignored, and a delay may be one number" {
+  scenario = parse("\u{feff}stage s words\r\ndelay 3\r\ninput a\r\n")
+  expect scenario.inputs == ["a"] and scenario.network.delay == Delay { shortest: 3, longest: 3 }
+}
+
+// The message for a faulty third line.
+fn complaint(line: Str) -> Text {
+  _ = parse("stage first words\nspacing 1\n{line}") catch invalid {
+    expect invalid.line == 3
+    return invalid.message
+  }
+
+  "none"
+}
+
+test complaint {
+  "wokers 3"                 => "there's no instruction called 'wokers'"
+  "workers 0"                => "expected a number from 1 to 10000"
+  "trackers many"            => "expected a whole number of at most 18 digits, not 'many'"
+  "spacing 2"                => "spacing is already set"
+  "loss 100%"                => "expected 0% to 99%"
+  "delay 5..1"               => "expected the shorter delay first"
+  "delay -1"                 => "expected 0 to 1000000000 ticks"
+  "stage s"                  => "expected stage NAME OPERATION"
+  "stage first upper"        => "the name 'first' is taken"
+  "stage output upper"       => "the name 'output' is taken"
+  "stage s split ''"         => "expected a separator that isn't empty"
+  "stage s split 'a"         => "expected a closing quote"
+  "stage s join 1"           => "expected a join of at least 2"
+  "stage s upper ->"         => "expected the end of the line, or '->' and where to send to"
+  "stage s join 2 by a by b" => "expected the end of the line, or '->' and where to send to"
+  "stage s upper -> first"   => "no later stage is called 'first'"
+  "stage s upper -> s"       => "no later stage is called 's'"
+  "stage s upper -> nowhere" => "no later stage is called 'nowhere'"
+  "kill worker 4 at 1"       => "there's no worker 4"
+  "kill sink 1 at 1"         => "expected 'kill worker N at TICK' or 'kill tracker N at TICK'"
+}
+
+test "a pipeline needs a stage" { expect parse("input a") fails Invalid { line: none, .. } }
