@@ -1,0 +1,56 @@
+import ./parser
+import ./simulation
+
+fn drawing(description: Str) -> Text {
+  scenario = parser.parse(description)
+  run = simulation.run(scenario, 1)
+  var lines = List<Text>()
+  draw(Genealogy.of(run.history), scenario.pipeline, line => lines.push(line))
+  lines.join("\n").trim()
+}
+
+test "a joined message is drawn once in each of its inputs' trees" {
+  expect drawing("delay 1\nstage cut words\nstage pack join 3\ninput a b\ninput c d") == """
+    Input 1
+      attempt 1, from tick 0 on tracker 1: acknowledged at tick 9
+      └─ #1 cut "a b" on worker 1: finished at tick 2
+         ├─ #3 pack "a" on worker 3: joined at tick 6
+         │  └─ #7 output "a+b+c" (shared with input 2): written at tick 7
+         └─ #4 pack "b" on worker 3: joined at tick 6
+            └─ #7, as above
+
+    Input 2
+      attempt 1, from tick 1 on tracker 2: NOT ACKNOWLEDGED
+      └─ #2 cut "c d" on worker 2: finished at tick 3
+         ├─ #5 pack "c" on worker 3: joined at tick 6
+         │  └─ #7 output "a+b+c" (shared with input 1): written at tick 7
+         └─ #6 pack "d" on worker 3: STILL WAITING for partners
+    """
+}
+
+test "a message that was waiting on a dead worker is lost, and its replay finds the old group" {
+  description = """
+    delay 1
+    workers 1
+    stage cut words
+    stage pack join 2
+    input a b c
+    kill worker 1 at 7
+    """
+  expect drawing(description) == """
+    Input 1
+      attempt 1, from tick 0 on tracker 1: given up at tick 11
+      └─ #1 cut "a b c" on worker 1: finished at tick 2
+         ├─ #2 pack "a" on worker 1: joined at tick 5
+         │  └─ #5 output "a+b": written at tick 6
+         ├─ #3 pack "b" on worker 1: joined at tick 5
+         │  └─ #5, as above
+         └─ #4 pack "c" on worker 1: LOST
+      attempt 2, from tick 11 on tracker 1: NOT ACKNOWLEDGED
+      └─ #6 cut "a b c" on worker 1: finished at tick 13
+         ├─ #7 pack "a" on worker 1: had its join rebuilt at tick 15
+         │  └─ #10 output "a+b": skipped as a repeat at tick 16
+         ├─ #8 pack "b" on worker 1: found its join already rebuilt at tick 16
+         └─ #9 pack "c" on worker 1: STILL WAITING for partners
+    """
+}
