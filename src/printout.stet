@@ -1,0 +1,63 @@
+// All that the command prints about a run.
+import json
+import ./genealogy { Genealogy }
+import ./history { Cause, Entry }
+import ./pipeline { Pipeline }
+import ./protocol { Attempt }
+import ./simulation { Run }
+import ./trees
+
+pub fn write<E>(run: Run, genealogy: Genealogy, pipeline: Pipeline, print: fn(Str) fails E) {
+  trees.draw(genealogy, pipeline, print)
+  write_list(
+    "Deaths and replays",
+    run.history.filter_map(entry => incident(entry, genealogy)),
+    print,
+  )
+  write_list("Final outputs", run.outputs.map(output => json.quote(output.text)), print)
+
+  inputs = genealogy.attempts_by_input.size.with_noun("input", "inputs")
+  replays =
+    run.history.count(entry => entry.event is :replayed(_, _)).with_noun("replay", "replays")
+  outputs = run.outputs.size.with_noun("output", "outputs")
+  print(
+    "{genealogy.acknowledged_count().with_commas()} of {inputs} acknowledged, {replays}, {outputs}"
+  )
+
+  traffic = run.traffic
+  sent = traffic.sent.with_noun("packet", "packets")
+  print(
+    "{sent} sent, {traffic.dropped.with_commas()} dropped, {traffic.repeated.with_commas()} repeated"
+  )
+}
+
+fn write_list<E>(title: Str, items: [Text], print: fn(Str) fails E) {
+  print(title)
+  for item in items { print("  {item}") }
+  if items.is_empty() { print("  none") }
+  print("")
+}
+
+fn incident(entry: Entry, genealogy: Genealogy) -> Text? {
+  what = match entry.event {
+    :died(life) => "{life.node} died"
+    :restarted(life) => "{life.node} restarted"
+    :replayed(failed, cause) =>
+      "input {failed.input + 1} replayed, as {reason(failed, cause, entry.tick, genealogy)}"
+    :started(_) | :stepped(_) | :held(_) | :acknowledged(_) => return none
+  }
+
+  "tick {entry.tick}: {what}"
+}
+
+fn reason(failed: Attempt, cause: Cause, now: Int, genealogy: Genealogy) -> Text {
+  :lost(id) = cause else return "{failed.tracker.node} died"
+  name = "#{genealogy.number(id)}"
+  if genealogy.member(id).fate is :finished(_, _) {
+    "the report on {name} was lost with {id.holder.node}"
+  } else if genealogy.deaths.get(id.holder) is some(tick) and tick <= now {
+    "{name} was lost with {id.holder.node}"
+  } else {
+    "{name} was lost with its sender, {id.maker.node}"
+  }
+}
