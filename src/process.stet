@@ -2,11 +2,11 @@
 import ./history { Event }
 import ./link { Link, Packet }
 import ./pipeline { Pipeline }
-import ./protocol { Life, Notice }
+import ./protocol { Life, Node, Notice }
 import ./role { Action, Alarm, Role }
 import ./roster { Roster }
 
-pub type Timer = resend(serial: Size) | alarm(Alarm)
+pub type Timer = resend(serial: Size) | tell_trackers | alarm(Alarm)
 pub type Effect = transmit(Packet) | set_timer(ticks: Int, Timer) | note(Event)
 
 pub type Process {
@@ -28,9 +28,17 @@ pub fn Process.restart(edit self, roster: Roster, pipeline: Pipeline) -> List<Ef
   @role.restart(@life)
   @roster = roster
   @link = Link.new(@life)
-  notices = pipeline.nodes()
+
+  // The trackers are told last. Otherwise the replays that they ask for could be sent straight back
+  // to the dead life, by nodes that haven't heard yet.
+  @announce(pipeline.nodes().filter(node => node is not :tracker(_)))
+    + [Effect.set_timer(@timeout, :tell_trackers)]
+}
+
+fn Process.announce(edit self, audience: [Node]) -> List<Effect> {
+  notices = audience
     .filter(node => node != @life.node)
-    .map(node => Action.send(:restarted(Notice { started: @life, to: roster.latest(node) })))
+    .map(node => Action.send(:restarted(Notice { started: @life, to: @roster.latest(node) })))
   @perform(notices)
 }
 
@@ -51,6 +59,7 @@ pub fn Process.on_packet(edit self, packet: Packet, pipeline: Pipeline) -> List<
 pub fn Process.on_timer(edit self, timer: Timer, pipeline: Pipeline) -> List<Effect> {
   match timer {
     :resend(serial) => @transmit(@link.on_timeout(serial, @roster) else return [])
+    :tell_trackers => @announce(pipeline.nodes().filter(node => node is :tracker(_)))
     :alarm(alarm) => @perform(@role.on_alarm(alarm, pipeline, @roster))
   }
 }

@@ -167,3 +167,12 @@ test "whatever dies, and however the stages branch and join, no word is lost or 
   expect words.sorted().join("")
     == "abcdefg".char_list().map(c => "{c}".repeat(routes[stage_count])).join("")
 }
+
+test "if no packet is dropped, one death replays an input at most once" (seed: Int) {
+  var rng = random.new(seed)
+  kill = Kill { node: :worker(rng.below(3)), tick: rng.below(30) }
+  network = Network { delay: Delay { shortest: 0, longest: 9 } }
+  scenario = Scenario { ..orders(["a:1 b:1", "a:2", "b:2", "c:1 c:2"]), network, kills: [kill] }
+  replayed = checked_run(scenario, seed).replayed_inputs()
+  expect Set.of(replayed).size == replayed.size
+}

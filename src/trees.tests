@@ -39,18 +39,18 @@ test "a message that was waiting on a dead worker is lost, and its replay finds 
     """
   expect drawing(description) == """
     Input 1
-      attempt 1, from tick 0 on tracker 1: given up at tick 11
+      attempt 1, from tick 0 on tracker 1: given up at tick 14
       └─ #1 cut "a b c" on worker 1: finished at tick 2
          ├─ #2 pack "a" on worker 1: joined at tick 5
          │  └─ #5 output "a+b": written at tick 6
          ├─ #3 pack "b" on worker 1: joined at tick 5
          │  └─ #5, as above
          └─ #4 pack "c" on worker 1: LOST
-      attempt 2, from tick 11 on tracker 1: NOT ACKNOWLEDGED
-      └─ #6 cut "a b c" on worker 1: finished at tick 13
-         ├─ #7 pack "a" on worker 1: had its join rebuilt at tick 15
-         │  └─ #10 output "a+b": skipped as a repeat at tick 16
-         ├─ #8 pack "b" on worker 1: found its join already rebuilt at tick 16
+      attempt 2, from tick 14 on tracker 1: NOT ACKNOWLEDGED
+      └─ #6 cut "a b c" on worker 1: finished at tick 16
+         ├─ #7 pack "a" on worker 1: had its join rebuilt at tick 18
+         │  └─ #10 output "a+b": skipped as a repeat at tick 19
+         ├─ #8 pack "b" on worker 1: found its join already rebuilt at tick 19
          └─ #9 pack "c" on worker 1: STILL WAITING for partners
     """
 }
