@@ -10,7 +10,9 @@ pub type Tracker {
   // Attempts whose verdict has been sent. Without this, a late report would open a family again.
   decided: Set<Attempt> = Set(),
 }
-  claim every attempt, family in @families { family.attempt == attempt }
+  claim every attempt, family in @families {
+    family.attempt == attempt and not @decided.has(attempt)
+  }
 
 pub fn Tracker.new() -> Tracker { Tracker {} }
 
@@ -35,6 +37,18 @@ pub fn Tracker.on_report(edit self, report: Report, roster: Roster) -> List<Lett
         and is_all_finished((old self).heard(attempt) + [report]))
   }
 
+  // Until an attempt has its verdict, each report on it is kept.
+  claim @decided.has(report.attempt)
+    or @heard(report.attempt) == (old self).heard(report.attempt) + [report]
+  claim if @decided.has(report.attempt) and not (old @decided).has(report.attempt) {
+    result.has(:complete(report.attempt)) or asks_for_replay(result, report.attempt)
+  }
+
+  // No family is left to wait for a child whose worker is known to be dead.
+  claim every id in report.created {
+    not (@is_open(Descendant { attempt: report.attempt, id }) and roster.is_dead(id.holder))
+  }
+
   // A report has no effect on any other attempt, whether of the same input or of another.
   claim every other: Attempt {
     other == report.attempt or @heard(other) == (old self).heard(other)
@@ -57,7 +71,7 @@ pub fn Tracker.on_report(edit self, report: Report, roster: Roster) -> List<Lett
 
   // A child may have been sent to a worker whose death this tracker has already dealt with.
   letters = assess(attempt, report.created.filter(child => family.open.has(child)), roster)
-  if letters is [:replay(_)] { @decide(attempt) }
+  @carry_out(letters)
   letters
 }
 
@@ -77,10 +91,7 @@ pub fn Tracker.on_death(edit self, roster: Roster) -> List<Letter> {
 
   var letters = List<Letter>()
   for attempt, family in @families { letters.append(assess(attempt, family.open.keys(), roster)) }
-  for letter in letters {
-    if letter is :replay(lost) { @decide(lost.attempt) }
-  }
-
+  @carry_out(letters)
   letters
 }
 
@@ -91,6 +102,22 @@ pub fn Tracker.on_missing(edit self, message: Descendant) -> List<Letter> {
   if not family.open.has(message.id) { return [] }
   @decide(message.attempt)
   [:replay(message)]
+}
+
+// Closes each attempt that these letters ask to replay.
+fn Tracker.carry_out(edit self, letters: [Letter]) {
+  claim every attempt: Attempt {
+    if asks_for_replay(letters, attempt) {
+      @decided.has(attempt)
+    } else {
+      @decided.has(attempt) == (old @decided).has(attempt)
+        and identical(@families.get(attempt), (old @families).get(attempt))
+    }
+  }
+
+  for letter in letters {
+    if letter is :replay(lost) { @decide(lost.attempt) }
+  }
 }
 
 fn Tracker.decide(edit self, attempt: Attempt) {
