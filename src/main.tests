@@ -40,6 +40,40 @@ test "all that's printed when a tracker dies" with scenarios {
   })
 }
 
+test "the README's example" with scenarios {
+  with_tool(() => {
+    result = run_command("orders.txt")
+    expect result.exit_code == 0
+    expect result.stdout.contains("""
+      Deaths and replays
+        tick 17: worker 2 died
+        tick 23: worker 2 restarted
+        tick 40: input 1 replayed, as #13 was lost with worker 2
+        tick 40: input 2 replayed, as #13 was lost with worker 2
+
+      Final outputs
+        "CY:FIG+CY:NUT"
+        "BO:EGG+BO:PIE"
+        "ANN:JAM+ANN:TEA"
+
+      4 of 4 inputs acknowledged, 2 replays, 3 outputs
+      """)
+  })
+}
+
+test "a replay's reason tells a dropped report from a message that was never delivered"
+    with scenarios {
+  with_tool(() => {
+    finished = run_command("storm.txt --seed 13").stdout
+    expect finished.contains(`#2 cut "jumps over" on worker 2: finished`)
+    expect finished.contains("input 2 replayed, as the report on #2 was lost with worker 2")
+
+    undelivered = run_command("storm.txt --seed 20").stdout
+    expect undelivered.lines().any(line => line.contains("#26 ") and line.ends_with(": LOST"))
+    expect undelivered.contains("input 2 replayed, as #26 was lost with its sender, worker 4")
+  })
+}
+
 test "a seed repeats its run, and another seed gives another" with scenarios {
   with_tool(() => {
     first = run_command("storm.txt --seed 5")

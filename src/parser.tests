@@ -74,6 +74,7 @@ test complaint {
   "stage output upper"       => "the name 'output' is taken"
   "stage s split ''"         => "expected a separator that isn't empty"
   "stage s split 'a"         => "expected a closing quote"
+  "stage s split"            => "expected words, upper, lower, split TEXT, prefix TEXT, keep TEXT, drop TEXT or join N"
   "stage s join 1"           => "expected a join of at least 2"
   "stage s upper ->"         => "expected the end of the line, or '->' and where to send to"
   "stage s join 2 by a by b" => "expected the end of the line, or '->' and where to send to"

@@ -55,6 +55,13 @@ test "a child that finished before its worker died isn't lost" {
   expect tracker.on_report(report, after_death_of(1)) == [:complete(attempt(0))]
 }
 
+test "news that a message is missing is ignored unless that message is open" {
+  var tracker = Tracker.new()
+  expect tracker.tell(attempt(0), root, [id(1)]) == []
+  expect tracker.on_missing(Descendant { attempt: attempt(0), id: id(2) }) == []
+  expect tracker.tell(attempt(0), id(1)) == [:complete(attempt(0))]
+}
+
 test "a message whose maker died is replayed only if its holder says that it's missing" {
   orphan = Descendant { attempt: attempt(0), id: id(1, holder: worker(0), maker: worker(1)) }
   var tracker = Tracker.new()

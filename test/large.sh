@@ -1,0 +1,50 @@
+#!/bin/sh
+# Runs large scenarios through the built program, $PROGRAM, and compares all their final outputs.
+set -eu
+
+# Takes a scenario's name, and expects the outputs in NAME.expected, in any order.
+check() {
+  "$PROGRAM" "$1" > "$1.printed"
+  sed -n '/^Final outputs$/,/^$/s/^  //p' "$1.printed" | sort > "$1.outputs"
+  sort "$1.expected" | cmp - "$1.outputs"
+  grep -q 'replayed, as' "$1.printed" || { echo "$1: nothing was replayed"; exit 1; }
+}
+
+# Each of 20,000 inputs is joined with both its neighbors, through 400 deaths on a bad network.
+awk 'BEGIN {
+  print "workers 8\nloss 10%\nrepeat 10%\nstage cut words\nstage pack join 2 by :\nstage loud upper"
+  for (i = 0; i < 20000; i++) {
+    print "input " i ":a " (i + 1) % 20000 ":b"
+    print "\"" i ":A+" i ":B\"" > "ring.expected"
+  }
+  for (i = 0; i < 200; i++) {
+    print "kill worker " i % 8 + 1 " at " i * 100 + 50
+    print "kill tracker " i % 2 + 1 " at " i * 100 + 77
+  }
+}' > ring
+check ring
+
+# One input splits 20,000 ways, is joined and splits again, and is replayed after the join.
+awk 'BEGIN {
+  printf "stage cut words\nstage pack join 20000\nstage unpack split +\nkill tracker 1 at 20010\ninput"
+  for (i = 0; i < 20000; i++) {
+    printf " w%d", i
+    print "\"w" i "\"" > "wide.expected"
+  }
+}' > wide
+check wide
+
+# The most nodes, and then the worst network. Together they take minutes, since a restart is
+# announced to every node, and at 99% loss each letter is sent about 10,000 times.
+cat > common <<'END'
+spacing 1000000000
+stage pack join 9223372036854775807 wait 1000000000
+input alone
+kill tracker 1 at 0
+END
+printf 'workers 10000\ntrackers 10000\n' | cat - common > nodes
+printf 'loss 99%%\nrepeat 99%%\ndelay 0..1000000000\n' | cat - common > network
+for name in nodes network; do
+  echo '"alone"' > "$name.expected"
+  check "$name"
+done
