@@ -19,3 +19,18 @@
 4. Reports from an earlier attempt never complete a later one.
 5. A replay never doubles a final output, and no output of an acknowledged input is missing.
 6. A family that has finished is acknowledged, however its reports were repeated or reordered.
+
+## Other rules that a user would notice
+- Rule 1 is about the attempt that's acknowledged. Messages of an attempt that was given up run on,
+  and may be joined or written, even after a later attempt has been acknowledged.
+- Two outputs with the same text are both written, if they come from different inputs, different
+  parts of a split, or different routes through the stages.
+- Final outputs are listed in the order that they were written.
+- Which messages share a group depends on timing, unless each key has exactly enough for one group.
+- A node is down for one tick more than the network's longest delay. Killing it meanwhile does
+  nothing. Whatever is sent to it until the sender hears of its restart is lost with it.
+- A restarted node tells the trackers last, one round trip after the other nodes.
+- A worker's disk always survives its death.
+- `split` keeps empty parts. If a text doesn't contain a join's `by` text, all of it is the key.
+- The spaces around an input are trimmed, and an input may be empty.
+- A setting may be given only once. Each number of ticks in a scenario is at most 1,000,000,000.
