@@ -25,14 +25,7 @@ pub fn Journal.record(edit self, members: [Piece], take text: Text) -> Size {
 
   group = @texts.size
   @texts.push(text)
-  for at, piece in members {
-    invariant every other: Piece {
-      @group_of.get(other)
-        == if members[..at].has(other) { group } else { (old @group_of).get(other) }
-    }
-
-    @group_of[piece] = group
-  }
+  for piece in members { @group_of[piece] = group }
 
   group
 }
