@@ -1,4 +1,4 @@
-import ./samples { message }
+import ./samples { attempt, message }
 
 const pairs = JoinRule { size: 2, key_end: ":" }
 
@@ -38,6 +38,14 @@ test "after a restart, a replayed piece gets its old group, once, and not a new 
     == :rebuilt(Joined { parts: [replayed], group: 0, text: "a:0+a:1" })
   expect joiner.offer_pair(Message { ..message(4, "a:1", input: 1), families: replayed.families })
     == :already_joined
+}
+
+test "a group is rebuilt if even one of a message's families hasn't had it" {
+  var joiner = Joiner.new()
+  for input in [0, 1] { _ = joiner.offer_pair(message(input, "a:{input}", input)) }
+
+  families = Set.of([attempt(0), attempt(1, number: 2)])
+  expect joiner.offer_pair(Message { ..message(2, "a:0", input: 0), families }) is :rebuilt(_)
 }
 
 test "a deadline closes its own batch, and not a later one" {
