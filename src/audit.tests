@@ -1,9 +1,27 @@
 // Checks a run's history against the rules in NOTES.md. It works out who descends from whom by
 // itself, and doesn't believe the families that messages carry, or anything that a tracker says.
 import ./history { Cause }
-import ./protocol { Attempt, Life, MessageId }
+import ./link { Packet }
+import ./protocol { Attempt, Descendant, Life, MessageId }
+import ./samples { attempt, id, worker }
 import ./scenario { Scenario }
 import ./simulation { Run }
+
+// What the network got through in a whole run. The history doesn't say.
+pub data Wire {
+  is_reliable: Bool,
+  messages: Set<MessageId> = Set(),
+  reports: Set<Descendant> = Set(),
+}
+
+pub fn Wire.record(edit self, packet: Packet) {
+  match packet.content {
+    :letter(:message(message)) => @messages.add(message.id)
+    :letter(:report(report)) =>
+      @reports.add(Descendant { attempt: report.attempt, id: report.finished })
+    else => {}
+  }
+}
 
 type Audit {
   ancestors: Map<MessageId, Set<Attempt>> = Map(),
@@ -18,7 +36,7 @@ fn Audit.unfinished(self, attempt: Attempt) -> List<MessageId> {
   @ancestors.keys().filter(id => @ancestors[id].has(attempt) and not @finished.has(id))
 }
 
-pub fn check_rules(scenario: Scenario, run: Run) {
+pub fn check_rules(scenario: Scenario, run: Run, wire: Wire) {
   ever_finished = Set.of(run.history.flat_map(entry => match entry.event {
     :stepped(step) => step.finished.map(message => message.id)
     else => []
@@ -51,9 +69,7 @@ pub fn check_rules(scenario: Scenario, run: Run) {
         expect audit.acknowledged.add(attempt.input)
       }
       // Rule 3.
-      :replayed(attempt, cause) => {
-        expect audit.is_justified(attempt, cause, ever_finished, scenario.network.loss > 0)
-      }
+      :replayed(attempt, cause) => expect audit.is_justified(attempt, cause, ever_finished, wire)
       :died(life) => expect audit.dead.add(life)
       :restarted(_) => {}
     }
@@ -74,13 +90,48 @@ fn Audit.is_justified(
   attempt: Attempt,
   cause: Cause,
   ever_finished: Set<MessageId>,
-  drops_packets: Bool,
+  wire: Wire,
 ) -> Bool {
   match cause {
     :tracker_died => @dead.has(attempt.tracker)
     :lost(id) if not @ancestors[id].has(attempt) => false
-    // Only a dropped packet can hide a finished message, or keep one from a worker that's alive.
-    :lost(id) if ever_finished.has(id) => drops_packets and @dead.has(id.holder)
-    :lost(id) => @dead.has(id.holder) or (drops_packets and @dead.has(id.maker))
+    // A finished message only counts as lost if this attempt's report on it never got through.
+    :lost(id) if ever_finished.has(id) => @dead.has(id.holder)
+      and not wire.is_reliable
+      and not wire.reports.has(Descendant { attempt, id })
+    :lost(id) if @dead.has(id.holder) => true
+    // A sender's death only loses a message that never got through.
+    :lost(id) => @dead.has(id.maker) and not wire.is_reliable and not wire.messages.has(id)
   }
+}
+
+// Both inputs descend from the message, and worker 2 has died.
+fn audit_after_death(message: MessageId) -> Audit {
+  Audit {
+    ancestors: Map.of_pairs([(message, Set.of([attempt(0), attempt(1)]))]),
+    dead: Set.of([worker(1)]),
+  }
+}
+
+test "the audit only allows a replay of finished work for the family whose report was dropped" {
+  done = id(1, holder: worker(1))
+  audit = audit_after_death(done)
+  wire = Wire {
+    is_reliable: false,
+    reports: Set.of([Descendant { attempt: attempt(0), id: done }]),
+  }
+
+  expect not audit.is_justified(attempt(0), :lost(done), Set.of([done]), wire)
+  expect audit.is_justified(attempt(1), :lost(done), Set.of([done]), wire)
+}
+
+test "the audit doesn't allow a replay for a dead sender's message that got through" {
+  sent = id(1, holder: worker(0), maker: worker(1))
+  audit = audit_after_death(sent)
+  wire = Wire { is_reliable: false }
+  expect audit.is_justified(attempt(0), :lost(sent), Set(), wire)
+  expect not audit.is_justified(attempt(0), :lost(sent), Set(), Wire {
+    ..wire,
+    messages: Set.of([sent]),
+  })
 }

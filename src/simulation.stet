@@ -33,6 +33,12 @@ type World {
 }
 
 pub fn run(scenario: Scenario, seed: Int) -> Run {
+  var world = World.new(scenario, seed)
+  while world.advance() is some(happening) { world.happen(happening) }
+  world.finish()
+}
+
+fn World.new(scenario: Scenario, seed: Int) -> World {
   var world = World { scenario, rng: random.new(seed) }
   for node in scenario.pipeline.nodes() {
     world.running[Life { node }] = Process.new(Life { node }, scenario.network.timeout())
@@ -43,13 +49,19 @@ pub fn run(scenario: Scenario, seed: Int) -> Run {
     world.schedule(index * scenario.spacing, :timer(source_life, :alarm(:input(text))))
   }
 
-  while world.agenda.pop(is_earlier) is some(next) {
-    world.now = next.tick
-    world.happen(next.happening)
-  }
+  world
+}
 
-  :sink(sink) = world.running[Life { node: :sink }].role else panic("the sink's role is fixed")
-  Run { outputs: sink.outputs, history: take world.history, traffic: world.traffic }
+// Moves the clock on to the next happening, and takes that off the agenda.
+fn World.advance(edit self) -> Happening? {
+  Scheduled { tick, happening, .. } = try @agenda.pop(is_earlier)
+  @now = tick
+  happening
+}
+
+fn World.finish(take self) -> Run {
+  :sink(sink) = @running[Life { node: :sink }].role else panic("the sink's role is fixed")
+  Run { outputs: sink.outputs, history: take @history, traffic: @traffic }
 }
 
 fn World.schedule(edit self, delay: Int, take happening: Happening) {

@@ -1,4 +1,4 @@
-import ./audit { check_rules }
+import ./audit { Wire, check_rules }
 import ./joiner { JoinRule }
 import ./network { Delay, Network }
 import ./pipeline { Pipeline, Stage }
@@ -20,9 +20,16 @@ fn Run.replayed_inputs(self) -> List<Int> {
 
 fn Run.acknowledged_count(self) -> Int { @history.count(entry => entry.event is :acknowledged(_)) }
 
+// Does what `run` does, but watches the packets, and audits the result.
 fn checked_run(scenario: Scenario, seed: Int = 1) -> Run {
-  result = run(scenario, seed)
-  check_rules(scenario, result)
+  var world = World.new(scenario, seed), wire = Wire { is_reliable: scenario.network.loss == 0 }
+  while world.advance() is some(happening) {
+    if happening is :delivery(packet) { wire.record(packet) }
+    world.happen(happening)
+  }
+
+  result = world.finish()
+  check_rules(scenario, result, wire)
   result
 }
 
