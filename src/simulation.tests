@@ -1,5 +1,6 @@
 import ./audit { Wire, check_rules }
 import ./joiner { JoinRule }
+import ./ledger { check_outputs }
 import ./network { Delay, Network }
 import ./pipeline { Pipeline, Stage }
 import ./protocol { Target }
@@ -30,6 +31,7 @@ fn checked_run(scenario: Scenario, seed: Int = 1) -> Run {
 
   result = world.finish()
   check_rules(scenario, result, wire)
+  check_outputs(scenario, result)
   result
 }
 

@@ -1,0 +1,151 @@
+// Checks rule 5 on a run's history, with a plain model of the stages as README.md describes them.
+// It works out by itself which messages are copies of each other and what each has to become, and
+// doesn't believe the pieces that messages carry, or a join's journal.
+import ./joiner { JoinRule }
+import ./pipeline { Operation, Transform }
+import ./protocol { Life, Message, MessageId, Target }
+import ./scenario { Scenario }
+import ./simulation { Run }
+import ./step { Step }
+
+// What a message is, whichever attempt brought it. Items are known by their positions in the
+// ledger.
+data Item {
+  target: Target,
+  text: Text,
+  children: List<Size>? = none,  // It's none until a copy has been processed, or written.
+}
+
+type Ledger {
+  scenario: read Scenario,
+  items: List<Item>,  // The inputs come first.
+  item_of: Map<MessageId, Size> = Map(),
+  waiting_since: Map<MessageId, Int> = Map(),
+  written: List<Text> = [],
+}
+
+pub fn check_outputs(scenario: Scenario, run: Run) {
+  items = scenario.inputs.map(text => Item { target: :stage(0), text })
+  var ledger = Ledger { scenario, items }, dead = Set<Life>()
+  for entry in run.history {
+    match entry.event {
+      :started(start) => ledger.identify([start.message], [start.attempt.input])
+      :stepped(step) => ledger.follow(step, entry.tick)
+      :held(id) => ledger.waiting_since[id] = entry.tick
+      // Every output of an input has been written by the time that it's acknowledged.
+      :acknowledged(attempt) => expect ledger.outstanding(attempt.input) == []
+      :died(life) => dead.add(life)
+      :replayed(_, _) | :restarted(_) => {}
+    }
+  }
+
+  expect run.outputs.map(output => copy output.text) == ledger.written
+  ledger.check_left_waiting(ledger.waiting_since.keys().filter(id => not dead.has(id.holder)))
+}
+
+// These messages have to be copies of these items.
+fn Ledger.identify(edit self, messages: [Message], items: [Size]) {
+  expect messages.map(message => (message.payload.target, copy message.payload.text))
+    == items.map(item => (@items[item].target, copy @items[item].text))
+  for at, message in messages { @item_of[message.id] = items[at] }
+}
+
+fn Ledger.follow(edit self, step: Step, now: Int) {
+  parents = Set.of(step.finished.map(message => @item_of[message.id])).keys()
+  first = copy @items[parents[0]]
+  expect parents.all(parent => @items[parent].target == first.target)
+
+  if first.children is none {
+    @process(parents, step, now)
+  } else {
+    // A copy makes the same items again. It finds no new partners, and isn't written again.
+    expect step.finished.size == 1 and step.outcome is not :joined | :written
+  }
+
+  // The next acknowledgment shows whether a join was right to leave out its copy.
+  children = @items[parents[0]].children else panic("it has been processed")
+  @identify(step.created, if step.outcome == :already_joined { [] } else { children })
+  for message in step.finished { @waiting_since.swap_remove(message.id) }
+}
+
+// Works out what these items become, the first time that they're processed.
+fn Ledger.process(edit self, parents: [Size], step: Step, now: Int) {
+  expect parents.all(parent => @items[parent].children is none)
+  texts = parents.map(parent => copy @items[parent].text)
+  var children = List<Size>()
+  match @items[parents[0]].target {
+    :output => {
+      expect step.outcome == :written and step.finished.size == 1
+      @written.push(texts[0])
+    }
+    :stage(index) => {
+      stage = @scenario.pipeline.stages[index]
+      waited = step.finished.map(message => now - (@waiting_since.get(message.id) else now)).max()
+      for text in results(stage.operation, texts, waited else panic("a step has a message")) {
+        for target in stage.next {
+          children.push(@items.size)
+          @items.push(Item { target, text })
+        }
+      }
+    }
+  }
+
+  for parent in parents { @items[parent].children = children }
+}
+
+// The texts that this item still has to process or write, however far down.
+fn Ledger.outstanding(self, item: Size) -> List<Text> {
+  children = @items[item].children else return [@items[item].text]
+  children.flat_map(child => @outstanding(child))
+}
+
+// In the end, a message can only be waiting for partners that never came.
+fn Ledger.check_left_waiting(self, ids: [MessageId]) {
+  var batches = Map<(Size, Text), Set<Size>>()
+  for id in ids {
+    item = @items[@item_of[id]]
+    :stage(index) = item.target else panic("an output is waiting")
+    :join(rule) = @scenario.pipeline.stages[index].operation else panic("only a join waits")
+    edit batch = batches.get_or_insert((index, key(rule, item.text)), Set())
+    batch.add(@item_of[id])
+    expect item.children is none and rule.wait is none and batch.size < rule.size
+  }
+}
+
+// `waited` is how long the first of these texts had been waiting.
+fn results(operation: Operation, texts: [Text], waited: Int) -> List<Text> {
+  match operation {
+    :transform(transform) => {
+      expect texts.size == 1
+      transformed(transform, texts[0])
+    }
+    :join(rule) => {
+      expect texts.all(text => key(rule, text) == key(rule, texts[0]))
+      expect texts.size == rule.size or (texts.size < rule.size and rule.wait == waited)
+      expect rule.wait is not some(limit) or waited <= limit
+      [texts.sorted().join("+")]
+    }
+  }
+}
+
+fn key(rule: JoinRule, text: Str) -> Text {
+  if rule.key_end is some(end) { text[..text.find_bytes(end) else text.size] } else { "" }
+}
+
+// This only knows ASCII, and no space but ' '.
+fn transformed(transform: Transform, text: Str) -> List<Text> {
+  match transform {
+    :words => parts(text, " ").filter(part => part != "")
+    :split(separator) => parts(text, separator)
+    :upper => [text.upper_ascii()]
+    :lower => [text.lower_ascii()]
+    :prefix(start) => [start + text]
+    :keep(wanted) => if parts(text, wanted).size > 1 { [text] } else { [] }
+    :drop(unwanted) => if parts(text, unwanted).size > 1 { [] } else { [text] }
+  }
+}
+
+fn parts(text: Str, separator: Str) -> List<Text> {
+  at = text.find_bytes(separator) else return [text]
+  [copy text[..at]] + parts(text[at + separator.size..], separator)
+}
