@@ -2,7 +2,7 @@ import ./audit { Wire, check_rules }
 import ./joiner { JoinRule }
 import ./ledger { check_outputs }
 import ./network { Delay, Network }
-import ./pipeline { Pipeline, Stage }
+import ./pipeline { Operation, Pipeline, Stage, Transform }
 import ./protocol { Target }
 import ./samples { chain }
 import ./scenario { Kill }
@@ -184,4 +184,98 @@ test "if no packet is dropped, one death replays an input at most once" (seed: I
   scenario = Scenario { ..orders(["a:1 b:1", "a:2", "b:2", "c:1 c:2"]), network, kills: [kill] }
   replayed = checked_run(scenario, seed).replayed_inputs()
   expect Set.of(replayed).size == replayed.size
+}
+
+fn random_operation(edit rng: random.Rng) -> Operation {
+  if rng.chance(0.4) {
+    return :join(JoinRule {
+      size: rng.between(2, 3),
+      key_end: if rng.chance(0.5) { ":" } else { none },
+      wait: if rng.chance(0.5) { rng.below(20) } else { none },
+    })
+  }
+
+  transforms: List<Transform> = [
+    :words,
+    :split("+"),
+    :split(":"),
+    :upper,
+    :lower,
+    :prefix("b:"),
+    :keep("1"),
+    :drop("2"),
+  ]
+  :transform(transforms[rng.below(transforms.size)])
+}
+
+// Any operations, in up to five stages that branch and meet again. The inputs are made of a few
+// words, so that many have the same key or the same text.
+fn random_scenario(seed: Int) -> Scenario {
+  var rng = random.new(seed)
+  stage_count = rng.between(1, 5)
+  stages = List.filled_by(stage_count, index => Stage {
+    name: "stage{index}",
+    operation: random_operation(edit rng),
+    next: List.filled_by(rng.between(1, 2), at => {
+      later = if at == 0 { index + 1 } else { rng.between(index + 1, stage_count) }
+      if later == stage_count { Target.output } else { Target.stage(later) }
+    }),
+  })
+
+  words = ["a:1", "a:2", "b:1", "B:1", "c"]
+  inputs = List.filled_by(
+    rng.between(1, 6),
+    _ => List.filled_by(rng.below(3), _ => words[rng.below(words.size)]).join(" "),
+  )
+
+  with_faults(Scenario { pipeline: Pipeline { stages }, inputs }, edit rng)
+}
+
+test "whatever dies, any pipeline keeps the rules" (seed: Int) {
+  _ = checked_run(random_scenario(seed), seed)
+}
+
+// Names the rarer things that can happen in a run.
+fn Run.situations(self) -> List<Text> {
+  finished = Set.of(@history.flat_map(entry => match entry.event {
+    :stepped(step) => step.finished.map(message => message.id)
+    else => []
+  }))
+
+  @history.filter_map(entry => match entry.event {
+    :stepped(step) if step.created.is_empty() and step.outcome == :transformed => "filtered out"
+    :stepped(step) => "{step.outcome.name}"
+    :replayed(_, :tracker_died) => "tracker died"
+    :replayed(_, :lost(id)) if finished.has(id) => "report lost"
+    :replayed(_, :lost(id)) if @history.any(other => other.event == :died(id.holder)) =>
+      "lost with its holder"
+    :replayed(_, :lost(_)) => "lost with its sender"
+    else => none
+  })
+}
+
+// An audit says nothing about what the runs never do.
+test "the random runs reach every kind of step and of replay, and leave some inputs waiting" {
+  var seen = Set<Text>()
+  for seed in 0..100 {
+    scenario = random_scenario(seed)
+    result = checked_run(scenario, seed)
+    seen.extend(result.situations())
+    if result.acknowledged_count() < scenario.inputs.size { seen.add("left waiting") }
+  }
+
+  expect seen.keys().sorted() == [
+    "already_joined",
+    "already_written",
+    "filtered out",
+    "joined",
+    "left waiting",
+    "lost with its holder",
+    "lost with its sender",
+    "rebuilt",
+    "report lost",
+    "tracker died",
+    "transformed",
+    "written",
+  ]
 }
