@@ -279,3 +279,23 @@ test "the random runs reach every kind of step and of replay, and leave some inp
     "written",
   ]
 }
+
+// The simulated network always delivers a node's last packets before the news of its restart. The
+// nodes mustn't need that for anything but rule 3, so this holds some packets back for much longer.
+test "the rules hold even if a packet is overtaken by the news of its sender's death" (seed: Int) {
+  scenario = random_scenario(seed)
+  var world = World.new(scenario, seed)
+  while world.advance() is some(happening) {
+    if happening is :delivery(_) and world.rng.chance(0.2) {
+      world.schedule(world.rng.below(10 * scenario.network.timeout()), happening)
+    } else {
+      world.happen(happening)
+    }
+  }
+
+  // A late packet can cause a replay just as a dropped one does, so none counts as having got
+  // through.
+  result = world.finish()
+  check_rules(scenario, result, Wire { is_reliable: false })
+  check_outputs(scenario, result)
+}
