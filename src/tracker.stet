@@ -1,7 +1,7 @@
 // A tracker follows the families of some of the inputs, and tells the source when to acknowledge
 // or replay each. It keeps everything in memory, and uses no timeouts, so slow work is never
 // mistaken for lost work.
-import ./family { Family, is_all_finished }
+import ./family { Family, is_all_finished, is_finished }
 import ./protocol { Attempt, Descendant, Letter, MessageId, Report }
 import ./roster { Roster }
 
@@ -13,6 +13,8 @@ pub type Tracker {
   claim every attempt, family in @families {
     family.attempt == attempt and not @decided.has(attempt)
   }
+  // A verdict is never forgotten.
+  claim every method { @decided.has_all(old @decided) }
 
 pub fn Tracker.new() -> Tracker { Tracker {} }
 
@@ -22,6 +24,12 @@ spec fn Tracker.heard(self, attempt: Attempt) -> [Report] {
 
 spec fn Tracker.is_open(self, message: Descendant) -> Bool {
   @families.get(message.attempt) is some(family) and family.open.has(message.id)
+}
+
+// All that the tracker knows of this attempt is as it was.
+spec fn Tracker.is_unchanged(self, was: Tracker, attempt: Attempt) -> Bool {
+  identical(@families.get(attempt), was.families.get(attempt))
+    and @decided.has(attempt) == was.decided.has(attempt)
 }
 
 spec fn asks_for_replay(letters: [Letter], attempt: Attempt) -> Bool {
@@ -49,15 +57,29 @@ pub fn Tracker.on_report(edit self, report: Report, roster: Roster) -> List<Lett
     not (@is_open(Descendant { attempt: report.attempt, id }) and roster.is_dead(id.holder))
   }
 
-  // A report has no effect on any other attempt, whether of the same input or of another.
-  claim every other: Attempt {
-    other == report.attempt or @heard(other) == (old self).heard(other)
+  // Nor for one whose maker is, without asking whether it arrived.
+  claim every id in report.created {
+    child = Descendant { attempt: report.attempt, id }
+    if @is_open(child) and roster.is_dead(id.maker) { result.has(:inquiry(child)) }
   }
 
+  // A report has no effect on any other attempt, whether of the same input or of another.
+  claim every other: Attempt { other == report.attempt or @is_unchanged(old self, other) }
+
+  // It only causes a replay for a child that's unfinished, and on a dead worker.
   claim every letter in result {
     if letter is :replay(lost) {
-      lost.attempt == report.attempt and roster.is_dead(lost.id.holder)
+      lost.attempt == report.attempt
+        and report.created.has(lost.id)
+        and not is_finished((old self).heard(report.attempt) + [report], lost.id)
+        and roster.is_dead(lost.id.holder)
     }
+  }
+
+  // An attempt gets one verdict.
+  claim if (old @decided).has(report.attempt) { result.is_empty() }
+  claim if result.has(:complete(report.attempt)) or asks_for_replay(result, report.attempt) {
+    @decided.has(report.attempt)
   }
 
   attempt = report.attempt
@@ -89,14 +111,46 @@ pub fn Tracker.on_death(edit self, roster: Roster) -> List<Letter> {
 
   claim every letter in result { letter is not :complete(_) }
 
+  // A family that's replayed is closed, and all the others are kept as they were.
+  claim every attempt: Attempt {
+    if asks_for_replay(result, attempt) {
+      @decided.has(attempt)
+    } else {
+      @is_unchanged(old self, attempt)
+    }
+  }
+
+  // In those, it asks after each open message whose maker has died.
+  claim every attempt, family in @families {
+    every id in family.open {
+      if roster.is_dead(id.maker) { result.has(:inquiry(Descendant { attempt, id })) }
+    }
+  }
+
   var letters = List<Letter>()
-  for attempt, family in @families { letters.append(assess(attempt, family.open.keys(), roster)) }
+  for attempt, family in @families {
+    invariant every done, was in @families {
+      _rest.has(done) or asks_for_replay(letters, done) or every id in was.open {
+        if roster.is_dead(id.maker) { letters.has(:inquiry(Descendant { attempt: done, id })) }
+      }
+    }
+
+    letters.append(assess(attempt, family.open.keys(), roster))
+  }
+
   @carry_out(letters)
   letters
 }
 
 pub fn Tracker.on_missing(edit self, message: Descendant) -> List<Letter> {
   claim result == if (old self).is_open(message) { [Letter.replay(message)] } else { [] }
+  claim every attempt: Attempt {
+    if asks_for_replay(result, attempt) {
+      @decided.has(attempt)
+    } else {
+      @is_unchanged(old self, attempt)
+    }
+  }
 
   family = @families.get(message.attempt) else return []
   if not family.open.has(message.id) { return [] }
@@ -110,8 +164,7 @@ fn Tracker.carry_out(edit self, letters: [Letter]) {
     if asks_for_replay(letters, attempt) {
       @decided.has(attempt)
     } else {
-      @decided.has(attempt) == (old @decided).has(attempt)
-        and identical(@families.get(attempt), (old @families).get(attempt))
+      @is_unchanged(old self, attempt)
     }
   }
 
@@ -128,6 +181,10 @@ fn Tracker.decide(edit self, attempt: Attempt) {
 // Decides what the known deaths mean for some of an attempt's open messages.
 fn assess(attempt: Attempt, open: [MessageId], roster: Roster) -> List<Letter> {
   claim if any id in open { roster.is_dead(id.holder) } { asks_for_replay(result, attempt) }
+  claim asks_for_replay(result, attempt) or every id in open {
+    if roster.is_dead(id.maker) { result.has(:inquiry(Descendant { attempt, id })) }
+  }
+
   claim every letter in result {
     match letter {
       :replay(lost) =>

@@ -70,3 +70,20 @@ test "a message whose maker died is replayed only if its holder says that it's m
   expect tracker.on_missing(orphan) == [:replay(orphan)]
   expect tracker.on_missing(orphan) == []
 }
+
+test "a late report of a child whose maker has died asks whether that child arrived" {
+  orphan = Descendant { attempt: attempt(0), id: id(2, holder: worker(0), maker: worker(1)) }
+  parent = id(1, holder: worker(1))
+  var tracker = Tracker.new()
+  expect tracker.on_death(after_death_of(1)) == []
+  report = Report { attempt: attempt(0), finished: parent, created: [orphan.id] }
+  expect tracker.on_report(report, after_death_of(1)) == [:inquiry(orphan)]
+  expect tracker.on_missing(orphan) == [:replay(orphan)]
+}
+
+test "a family that a death doesn't touch keeps its reports, and still completes" {
+  var tracker = Tracker.new()
+  expect tracker.tell(attempt(0), root, [id(1, holder: worker(0))]) == []
+  expect tracker.on_death(after_death_of(1)) == []
+  expect tracker.tell(attempt(0), id(1, holder: worker(0))) == [:complete(attempt(0))]
+}
