@@ -15,7 +15,8 @@ pub fn Dispatcher.address(
   pipeline: Pipeline,
   roster: Roster,
 ) -> Message {
-  claim result.families == families
+  claim result.families == families and result.payload == old payload
+  claim not roster.is_dead(result.id.holder)
 
   // No id is used twice, and none is the root's.
   claim result.id.maker == @maker and result.id.serial == @last_serial

@@ -14,16 +14,36 @@ pub type Source { pub readonly inputs: List<Input> = [], dispatcher: Dispatcher 
 pub data Start { attempt: Attempt, message: Message }
 
 pub fn Start.letters(self) -> List<Letter> {
+  // The message is sent, and the root never finishes without naming it.
+  claim result.has(:message(@message))
+  claim any letter in result { letter is :report(_) }
+  claim every letter in result {
+    if letter is :report(report) {
+      report.attempt == @attempt and report.finished == root and report.created == [@message.id]
+    }
+  }
+
   [
     :message(@message),
     :report(Report { attempt: @attempt, finished: root, created: [@message.id] }),
   ]
 }
 
+// Its message has this input's text, is the same piece every time, and is in this attempt alone.
+spec fn Start.begins(self, input: Input) -> Bool {
+  payload = @message.payload
+  @attempt == input.attempt
+    and (every attempt: Attempt { @message.families.has(attempt) == (attempt == @attempt) })
+    and payload.text == input.text
+    and payload.target == :stage(0)
+    and payload.piece == Piece { origin: :input(@attempt.input) }
+}
+
 pub fn Source.new() -> Source { Source { dispatcher: Dispatcher.new(source_life) } }
 
 pub fn Source.admit(edit self, text: Str, pipeline: Pipeline, roster: Roster) -> Start {
   claim @inputs == old @inputs + [Input { text, attempt: result.attempt }]
+  claim result.begins(@inputs[old @inputs.size])
 
   input = @inputs.size
   tracker = roster.latest(:tracker(input % pipeline.trackers))
@@ -56,7 +76,10 @@ pub fn Source.on_complete(edit self, attempt: Attempt) -> Bool {
 
 pub fn Source.replay(edit self, failed: Attempt, pipeline: Pipeline, roster: Roster) -> Start? {
   claim (result is not none) == (old self).is_pending(failed)
-  claim if result is some(start) { start.attempt == @inputs[failed.input].attempt }
+  claim if result is some(start) {
+    start.begins(@inputs[failed.input]) and not roster.is_dead(start.attempt.tracker)
+  }
+
   claim @inputs.size == old @inputs.size
 
   // Only the input that was asked for is replayed, under a higher number, and never once it has

@@ -34,6 +34,9 @@ pub fn Step.new(
   pipeline: Pipeline,
   roster: Roster,
 ) -> Step {
+  claim result.outcome == outcome and identical(result.finished, finished)
+  claim result.created.map(child => child.payload) == children
+
   var families = Set<Attempt>()
   for parent in finished { families.add_all(parent.families) }
   created = children.map(child => dispatcher.address(child, families, pipeline, roster))
@@ -63,5 +66,27 @@ pub fn Step.reports(self) -> List<Report> {
 }
 
 pub fn Step.letters(self) -> List<Letter> {
+  // Each child is sent, and each family of each finished message gets a report.
+  claim every child in @created { result.has(:message(child)) }
+  claim every parent in @finished {
+    every attempt in parent.families {
+      any letter in result {
+        letter is :report(report) and report.attempt == attempt and report.finished == parent.id
+      }
+    }
+  }
+
+  // Nothing else is sent, and no report leaves out a child.
+  claim every letter in result {
+    match letter {
+      :message(child) => @created.has(child)
+      :report(report) => report.created == @created.map(child => child.id)
+        and any parent in @finished {
+          parent.id == report.finished and parent.families.has(report.attempt)
+        }
+      else => false
+    }
+  }
+
   @created.map(child => Letter.message(child)) + @reports().map(report => Letter.report(report))
 }
