@@ -33,7 +33,7 @@ pub type Answer =
   | already_joined   // The same, and each of its families has that joined message already.
 
 pub type Joiner {
-  journal: Journal = Journal.new(),
+  pub readonly journal: Journal = Journal.new(),
   batches: Map<BatchKey, Batch> = Map(),
   // The attempts that each group has been sent to. Without this, a replay that brought back n parts
   // of one group would rebuild it n times, and each later join would multiply that.
@@ -42,8 +42,16 @@ pub type Joiner {
 
 pub fn Joiner.new() -> Joiner { Joiner {} }
 
+// This compares whole values, so it also covers any field that's added later.
+pub spec fn Joiner.knows_only(self, journal: Journal) -> Bool {
+  identical(self, Joiner { journal })
+}
+
 // Forgets all that isn't on disk.
 pub fn Joiner.restart(edit self) {
+  claim @knows_only(old @journal)
+
+  proof maps_go_by_entries()
   @batches.clear()
   @served.clear()
 }

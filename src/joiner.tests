@@ -40,6 +40,17 @@ test "after a restart, a replayed piece gets its old group, once, and not a new 
     == :already_joined
 }
 
+test "a restart forgets who has had a group, and what was waiting" {
+  var joiner = Joiner.new()
+  for input in [0, 1, 2] { _ = joiner.offer_pair(message(input, "a:{input}", input)) }
+  again = message(3, "a:0", input: 0)
+  expect joiner.offer_pair(again) == :already_joined
+
+  joiner.restart()
+  expect joiner.offer_pair(again) == :rebuilt(Joined { parts: [again], group: 0, text: "a:0+a:1" })
+  expect joiner.offer_pair(message(4, "a:4", input: 4)) is :opened(_)
+}
+
 test "a group is rebuilt if even one of a message's families hasn't had it" {
   var joiner = Joiner.new()
   for input in [0, 1] { _ = joiner.offer_pair(message(input, "a:{input}", input)) }

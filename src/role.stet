@@ -28,6 +28,9 @@ pub fn Role.new(life: Life) -> Role {
 }
 
 pub fn Role.restart(edit self, life: Life) {
+  // Any node but a worker keeps nothing at all.
+  claim (old self) is :worker(_) or identical(self, Role.new(life))
+
   if edit self is :worker(worker) { worker.restart(life) } else { self = Role.new(life) }
 }
 

@@ -24,6 +24,13 @@ pub fn Worker.new(life: Life) -> Worker {
 
 // Only the joins' journal outlives a death.
 pub fn Worker.restart(edit self, life: Life) {
+  claim @joiner.knows_only(old @joiner.journal)
+  claim identical(self, Worker {
+    node: old @node,
+    joiner: @joiner,
+    dispatcher: Dispatcher.new(life),
+  })
+
   @inbox = Inbox.new()
   @queue.clear()
   @joiner.restart()
