@@ -3,6 +3,7 @@ import ./journal { Journal }
 import ./network { Ticks }
 import ./pipeline { Separator }
 import ./protocol { Attempt, Message, MessageId, Piece }
+import ./step { is_in_family }
 
 pub type GroupSize = Int where it >= 2
 
@@ -39,12 +40,34 @@ pub type Joiner {
   // of one group would rebuild it n times, and each later join would multiply that.
   served: Map<Size, Set<Attempt>> = Map(),
 }
+  claim every _, batch in @batches {
+    every message in batch.messages { batch.texts.has(message.payload.piece) }
+  }
+  claim every method { @journal.keeps(old @journal) }
 
 pub fn Joiner.new() -> Joiner { Joiner {} }
 
 // This compares whole values, so it also covers any field that's added later.
 pub spec fn Joiner.knows_only(self, journal: Journal) -> Bool {
   identical(self, Joiner { journal })
+}
+
+spec fn Joiner.waiting(self, key: BatchKey) -> [Message] {
+  if @batches.get(key) is some(batch) { batch.messages } else { [] }
+}
+
+spec fn Joiner.has_served(self, group: Size, attempt: Attempt) -> Bool {
+  @served.get(group) is some(served) and served.has(attempt)
+}
+
+// The journal has this group's text, and has each of its parts in it.
+spec fn Joiner.has_saved(self, joined: Joined) -> Bool {
+  @journal.texts.get(joined.group) == joined.text
+    and every part in joined.parts { @journal.group_of.get(part.payload.piece) == joined.group }
+}
+
+spec fn Joined.serves(self, group: Size, attempt: Attempt) -> Bool {
+  @group == group and is_in_family(@parts, attempt)
 }
 
 // Forgets all that isn't on disk.
@@ -57,6 +80,33 @@ pub fn Joiner.restart(edit self) {
 }
 
 pub fn Joiner.offer(edit self, message: Message, stage: Size, rule: JoinRule) -> Answer {
+  spec own = BatchKey { stage, key: rule.key(message.payload.text) }
+  spec earlier_group = old @journal.group_of.get(message.payload.piece)
+  spec gathered = (old self).waiting(own) + [message]
+
+  // A piece that has been joined gets the same group again, and never waits for new partners. A new
+  // one waits, or is joined with all that were waiting.
+  claim match result {
+    :opened(_) | :held => earlier_group is none and identical(@waiting(own), gathered)
+    :joined(joined) =>
+      earlier_group is none and identical(joined.parts, gathered) and @waiting(own).size == 0
+    :rebuilt(joined) => earlier_group == joined.group and identical(joined.parts, [message])
+    :already_joined => earlier_group is some(group)
+      and every attempt in message.families { (old self).has_served(group, attempt) }
+  }
+
+  claim if result is :joined(joined) | :rebuilt(joined) { @has_saved(joined) }
+  claim every key: BatchKey {
+    (key == own and earlier_group is none) or identical(@waiting(key), (old self).waiting(key))
+  }
+
+  // A family only counts as served once a message of its own has gone into the group.
+  claim every group: Size, attempt: Attempt {
+    @has_served(group, attempt)
+      == ((old self).has_served(group, attempt)
+        or (result is :joined(joined) | :rebuilt(joined) and joined.serves(group, attempt)))
+  }
+
   payload = message.payload
   if @journal.group_of.get(payload.piece) is some(group) {
     if @served.get(group) is some(served) and served.has_all(message.families) {
@@ -80,6 +130,24 @@ pub fn Joiner.offer(edit self, message: Message, stage: Size, rule: JoinRule) ->
 
 // Joins whatever the batch has, unless it has filled up in the meantime.
 pub fn Joiner.on_deadline(edit self, deadline: Deadline) -> Joined? {
+  claim if result is some(joined) {
+    identical(joined.parts, (old self).waiting(deadline.batch)) and @has_saved(joined)
+  }
+
+  claim every key: BatchKey {
+    if result is not none and key == deadline.batch {
+      @waiting(key).size == 0
+    } else {
+      identical(@waiting(key), (old self).waiting(key))
+    }
+  }
+
+  claim every group: Size, attempt: Attempt {
+    @has_served(group, attempt)
+      == ((old self).has_served(group, attempt)
+        or (result is some(joined) and joined.serves(group, attempt)))
+  }
+
   batch = try @batches.get(deadline.batch)
   if batch.messages[0].id == deadline.opened_by { @close(deadline.batch) } else { none }
 }
@@ -93,7 +161,20 @@ fn Joiner.close(edit self, key: BatchKey) -> Joined {
 }
 
 fn Joiner.serve(edit self, group: Size, take parts: List<Message>) -> Joined {
+  claim every other: Size, attempt: Attempt {
+    @has_served(other, attempt)
+      == ((old self).has_served(other, attempt) or result.serves(other, attempt))
+  }
+
   edit served = @served.get_or_insert(group, Set())
-  for part in parts { served.add_all(part.families) }
+  for at, part in parts {
+    invariant every attempt: Attempt {
+      served.has(attempt)
+        == ((old self).has_served(group, attempt) or is_in_family(parts[..at], attempt))
+    }
+
+    served.add_all(part.families)
+  }
+
   Joined { parts, group, text: @journal.texts[group] }
 }

@@ -7,13 +7,14 @@ pub type Journal {
   pub readonly texts: List<Text> = [],  // Each group's joined text.
 }
   claim every _, group in @group_of { group < @texts.size }
-  // A piece never moves to a second group, and a group's text never changes.
-  claim every method { (old @texts).is_prefix_of(@texts) }
-  claim every method {
-    every piece: Piece {
-      if (old @group_of).get(piece) is some(group) { @group_of.get(piece) == group }
-    }
+  claim every method { @keeps(old self) }
+
+// No piece has moved to a second group, and no group's text has changed.
+pub spec fn Journal.keeps(self, earlier: Journal) -> Bool {
+  earlier.texts.is_prefix_of(@texts) and every piece: Piece {
+    if earlier.group_of.get(piece) is some(group) { @group_of.get(piece) == group }
   }
+}
 
 pub fn Journal.new() -> Journal { Journal {} }
 

@@ -18,7 +18,7 @@ pub type Step {
     }
   }
 
-spec fn is_in_family(messages: [Message], attempt: Attempt) -> Bool {
+pub spec fn is_in_family(messages: [Message], attempt: Attempt) -> Bool {
   any message in messages { message.families.has(attempt) }
 }
 

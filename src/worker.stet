@@ -14,6 +14,7 @@ pub type Worker {
   joiner: Joiner = Joiner.new(),
   dispatcher: Dispatcher,
 }
+  claim every method { @joiner.journal.keeps(old @joiner.journal) }
 
 // A message that waits at a join stays unfinished, so its input is replayed if this worker dies.
 pub type Progress = stepped(Step) | held(MessageId, alarm: (Int, Deadline)?)
@@ -45,6 +46,13 @@ pub fn Worker.on_message(edit self, take message: Message) {
 
 // Processes the message that has been queued the longest, if there is one.
 pub fn Worker.work(edit self, pipeline: Pipeline, roster: Roster) -> Progress? {
+  // The message that leaves the queue is either finished by the step, or said to be waiting.
+  claim match result {
+    none => old @queue.size == 0
+    some(:stepped(step)) => step.finished.has(old @queue[0])
+    some(:held(id, _)) => id == old @queue[0].id
+  }
+
   message = try @queue.pop_front()
   :stage(index) = message.payload.target else panic("only the sink is sent outputs")
   stage = pipeline.stages[index]
@@ -80,6 +88,9 @@ fn Worker.pass_on(
   pipeline: Pipeline,
   roster: Roster,
 ) -> Step {
+  // Every part finishes in this step, so the joined message is in all their families.
+  claim identical(result.finished, joined.parts)
+
   piece = Piece { origin: :group(@node, joined.group) }
   children = pipeline.stages[stage].children(piece, [joined.text])
   Step.new(outcome, joined.parts, children, edit @dispatcher, pipeline, roster)
