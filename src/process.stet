@@ -2,7 +2,7 @@
 import ./history { Event }
 import ./link { Link, Packet }
 import ./pipeline { Pipeline }
-import ./protocol { Life, Node, Notice }
+import ./protocol { Letter, Life, Node, Notice }
 import ./role { Action, Alarm, Role }
 import ./roster { Roster }
 
@@ -64,7 +64,20 @@ pub fn Process.on_timer(edit self, timer: Timer, pipeline: Pipeline) -> List<Eff
   }
 }
 
+spec fn is_sent(letter: Letter, effects: [Effect]) -> Bool {
+  any effect in effects {
+    effect is :transmit(packet) and packet.carries(letter) and any other in effects {
+      other is :set_timer(_, :resend(serial)) and serial == packet.serial
+    }
+  }
+}
+
 fn Process.perform(edit self, take actions: List<Action>) -> List<Effect> {
+  // Each letter goes out in a packet, with a timer for sending it again.
+  claim every action in old actions {
+    if action is :send(letter) { is_sent(letter, result) }
+  }
+
   var effects = List<Effect>()
   for action in take actions {
     match take action {

@@ -109,6 +109,8 @@ fn replay(
 }
 
 fn launch(start: Start) -> List<Action> {
+  claim every letter: Letter { result.has(:send(letter)) == start.letters().has(letter) }
+
   [Action.note(:started(start))] + send_all(start.letters())
 }
 
@@ -121,6 +123,10 @@ fn follow_up(take progress: Progress) -> List<Action> {
 }
 
 fn publish(done: Step?) -> List<Action> {
+  claim every letter: Letter {
+    result.has(:send(letter)) == (done is some(step) and step.letters().has(letter))
+  }
+
   step = done else return []
   [Action.note(:stepped(step))] + send_all(step.letters())
 }

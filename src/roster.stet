@@ -4,7 +4,12 @@ import ./protocol { Life, Node }
 
 pub type Roster { restarted: Map<Node, Int> = Map() }
 
-pub fn Roster.new() -> Roster { Roster {} }
+pub fn Roster.new() -> Roster {
+  // With the claim on `learn`, this pins down `is_dead`, which many other claims call.
+  claim every life: Life { result.is_dead(life) == (life.number < 1) }
+
+  Roster {}
+}
 
 pub fn Roster.latest(self, node: Node) -> Life {
   Life { node, number: @restarted.get(node) else 1 }

@@ -29,6 +29,12 @@ pub fn Sink.on_message(edit self, message: Message) -> Step? {
   claim @outputs == old @outputs
     or @outputs
       == old @outputs + [Output { piece: message.payload.piece, text: message.payload.text }]
+  claim if result is some(step) {
+    step.finished == [message]
+      and step.created.size == 0
+      and (step.outcome == :written) == (@outputs != old @outputs)
+  }
+
   claim (result is none) == (old @inbox).statuses.has(message.id)
 
   if not @inbox.accept(message.id) { return none }

@@ -41,6 +41,10 @@ pub fn Worker.restart(edit self, life: Life) {
 pub fn Worker.is_idle(self) -> Bool { @queue.is_empty() }
 
 pub fn Worker.on_message(edit self, take message: Message) {
+  // A message is queued exactly if it has neither come before nor been given up as missing.
+  claim @queue.size
+    == old @queue.size + if (old @inbox).statuses.has(old message.id) { 0 } else { 1 }
+
   if @inbox.accept(message.id) { @queue.push_back(message) }
 }
 
