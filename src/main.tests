@@ -74,6 +74,14 @@ test "a replay's reason tells a dropped report from a message that was never del
   })
 }
 
+test "a message isn't said to be lost with a holder that only died later" with scenarios {
+  with_tool(() => {
+    late_kills = [1, 2, 3, 4].map(number => "kill worker {number} at 900\n").join("")
+    printed = run_command("--seed 20", input: concat([storm, late_kills])).stdout
+    expect printed.contains("input 2 replayed, as #26 was lost with its sender, worker 4")
+  })
+}
+
 test "a seed repeats its run, and another seed gives another" with scenarios {
   with_tool(() => {
     first = run_command("storm.txt --seed 5")
@@ -108,5 +116,12 @@ test "a scenario that can't be read gives exit code 2" with scenarios {
     expect run_command("absent") == refusal("\"absent\": no such file or folder")
     expect run_command("", input: "") == refusal("there has to be at least one stage")
     expect run_command("", input: "\nloss 100%") == refusal("line 2: expected 0% to 99%")
+  })
+}
+
+test "a bad option gives exit code 2" with scenarios {
+  with_tool(() => {
+    result = run_command("orders.txt --seed many")
+    expect result.exit_code == 2 and result.stdout == ""
   })
 }

@@ -73,6 +73,17 @@ test "however bad the network, each input is acknowledged once, and none is repl
   expect run(scenario, seed) == result
 }
 
+test "the counts of packets add up to those that were delivered" (seed: Int) {
+  scenario = random_scenario(seed)
+  var world = World.new(scenario, seed), delivered = 0
+  while world.advance() is some(happening) {
+    if happening is :delivery(_) { delivered += 1 }
+    world.happen(happening)
+  }
+
+  expect delivered == world.traffic.sent - world.traffic.dropped + world.traffic.repeated
+}
+
 // The inputs reach workers 1, 2 and 3 at tick 1, and are processed at tick 2.
 fn three_inputs(node: Node, tick: Int) -> Run {
   checked_run(Scenario {

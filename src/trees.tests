@@ -54,3 +54,17 @@ test "a message that was waiting on a dead worker is lost, and its replay finds 
          └─ #9 pack "c" on worker 1: STILL WAITING for partners
     """
 }
+
+test "a joined message names each other input once, even one that's in it from two attempts" {
+  description = """
+    delay 1
+    spacing 10
+    trackers 3
+    stage pack join 3
+    input a
+    input b
+    input c
+    kill tracker 1 at 5
+    """
+  expect drawing(description).contains(`output "a+b+c" (shared with inputs 1, 2)`)
+}
