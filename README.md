@@ -73,22 +73,43 @@ In a stage, quote a TEXT as you would in a shell, as in `split ", "`.
 src/role.stet says what each kind of node does, and src/simulation.stet runs them together.
 
 ## What's proved, and what's tested
-These are proved, each of one node's rules, for every input and state:
-- A tracker completes an undecided attempt exactly when that attempt's own reports, in any order and
-  with any repeats, show its root and every child that they name as finished. If no report leaves out
-  a child, every descendant has then finished.
-- A worker's step reports each message that it finished to each of its families, with all its
-  children. Those children belong to every family of every message that they were made from.
-- On news of a death, a tracker asks to replay each family with an open message on a dead worker, and
-  no other. A message that's reported missing causes a replay exactly if it's still open.
-- The source acknowledges an input only for its latest attempt, replays only the attempt that's
-  named, and never replays an input that it has acknowledged.
-- The sink never writes a piece twice, and a message only finishes there once its piece is written.
-  A join's journal never moves a piece to a second group. That rests on a check at each new group,
-  which would stop the program if it failed.
+These are proved, each of one part of one node, for every input and state:
+- **Completion.** A tracker completes an undecided attempt exactly when that attempt's own reports,
+  in any order and with any repeats, show its root and every child that they name as finished. If no
+  report leaves out a child, every descendant has then finished. An attempt gets at most one verdict.
+- **Reports.** The letters of a step are its children, and a report on each message that it finished
+  to each of that message's families. Every report names all the children, and those belong to every
+  family of every message that they were made from. An attempt's first report names its first message.
+- **Deaths.** On news of a death, a tracker asks to replay each family with an open message on a dead
+  worker, and keeps every other family as it was. In those, it asks after each open message whose
+  sender has died. It does the same for the children in a report that comes after the news.
+- **Missing messages.** A node's inbox answers "missing" exactly if the message hasn't arrived, and
+  refuses it from then on. That answer causes a replay exactly if the message is still open.
+- **The source** acknowledges an input only for its latest attempt, replays only the attempt that's
+  named, and never replays an input that it has acknowledged. Each attempt starts from the same text
+  and piece.
+- **Joins.** A new piece waits, or is joined with all that were waiting for its key. One that comes
+  back gets its old group and text, and that copy is only left out if each of its families has had
+  one. A worker keeps all that's in its journal, and its restart clears all its other work.
+- **The sink** never writes a piece twice, and a message only finishes there once its piece is written.
+- **Resending.** A link keeps each letter, to send it again, until its receipt comes or its recipient
+  is known to be dead.
 
-That the nodes keep the rules in NOTES.md *together* is only tested. That includes the delivery of
-letters, asking after a dead worker's unsent messages, a replay making the same pieces, and every run
-coming to an end. The tests run random pipelines, networks and deaths, audit each history against
-the rules without trusting the trackers (src/audit.tests), and compare the outputs with the expected
-ones. Reading a scenario and drawing the trees are only tested too.
+That a new group has no piece from an earlier one is checked at run time, and the program would stop
+if it had. The proof that no piece moves to a second group rests on that check.
+
+The proofs stop where the parts are put together. That a node hands each letter and alarm to the
+right part and acts on the answer (src/role.stet, src/process.stet) is only tested, apart from the
+steps that turn letters into packets. So are what a stage makes of a text, when a join closes a group,
+that a replay makes the same pieces after the first, and that every run comes to an end.
+
+So it's only tested that the nodes keep the rules in NOTES.md *together*. The tests run random
+pipelines of every operation, with random networks and deaths, and check each history twice:
+- src/audit.tests works out the families without trusting the trackers, for rules 1 to 4 and 6. If a
+  replay is blamed on a report or a message that didn't get through, it must really have been dropped.
+- src/ledger.tests follows a plain model of the stages, for rule 5. No output is written twice, and
+  all of an input's outputs are written by the time that it's acknowledged.
+
+One more test delays packets past the news of their sender's death, which the simulated network never
+does, and allows the extra replays that this causes. Reading a scenario, drawing the trees and the
+exit codes are only tested too.
