@@ -76,7 +76,7 @@ src/role.stet says what each kind of node does, and src/simulation.stet runs the
 These are proved, each of one part of one node, for every input and state:
 - **Completion.** A tracker completes an undecided attempt exactly when that attempt's own reports,
   in any order and with any repeats, show its root and every child that they name as finished. If no
-  report leaves out a child, every descendant has then finished. An attempt gets at most one verdict.
+  report leaves out a child, every descendant has then finished. A verdict is final.
 - **Reports.** The letters of a step are its children, and a report on each message that it finished
   to each of that message's families. Every report names all the children, and those belong to every
   family of every message that they were made from. An attempt's first report names its first message.
