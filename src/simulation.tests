@@ -197,6 +197,26 @@ test "if no packet is dropped, one death replays an input at most once" (seed: I
   expect Set.of(replayed).size == replayed.size
 }
 
+// Worker 1 makes 50 messages and dies while they're waiting at worker 3's join. Then worker 2,
+// which has had no work, dies this many times.
+fn packets_with_idle_deaths(count: Size) -> Int {
+  rule = JoinRule { size: 51, wait: 1000 }
+  idle_deaths = List.filled_by(count, at => Kill { node: :worker(1), tick: 200 + 20 * at })
+  result = checked_run(Scenario {
+    pipeline: chain([:transform(:words), :join(rule)]),
+    inputs: ["a ".repeat(50)],
+    network: steady,
+    kills: [Kill { node: :worker(0), tick: 100 }] + idle_deaths,
+  })
+
+  expect result.replayed_inputs() == []
+  result.traffic.sent
+}
+
+test "an idle worker's death only costs a notice to each other node, and a receipt" {
+  expect packets_with_idle_deaths(10) == packets_with_idle_deaths(0) + 10 * 6 * 2
+}
+
 fn random_operation(edit rng: random.Rng) -> Operation {
   if rng.chance(0.4) {
     return :join(JoinRule {
