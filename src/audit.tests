@@ -13,6 +13,7 @@ pub data Wire {
   is_reliable: Bool,
   messages: Set<MessageId> = Set(),
   reports: Set<Descendant> = Set(),
+  inquiries: Map<Descendant, Set<Size>> = Map(),  // The serials of the packets that asked.
 }
 
 pub fn Wire.record(edit self, packet: Packet) {
@@ -20,6 +21,7 @@ pub fn Wire.record(edit self, packet: Packet) {
     :letter(:message(message)) => @messages.add(message.id)
     :letter(:report(report)) =>
       @reports.add(Descendant { attempt: report.attempt, id: report.finished })
+    :letter(:inquiry(message)) => @inquiries.get_or_insert(message, Set()).add(packet.serial)
     else => {}
   }
 }
@@ -74,6 +76,12 @@ pub fn check_rules(scenario: Scenario, run: Run, wire: Wire) {
       :died(life) => expect audit.dead.add(life)
       :restarted(_) => {}
     }
+  }
+
+  // A tracker only asks after a message whose sender has died, and leaves it to its link to ask
+  // again.
+  for message, serials in wire.inquiries {
+    expect audit.dead.has(message.id.maker) and serials.size == 1
   }
 
   // Rules 2 and 6: all that can keep an input from being acknowledged is a join that isn't full.
