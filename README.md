@@ -82,7 +82,8 @@ These are proved, each of one part of one node, for every input and state:
   family of every message that they were made from. An attempt's first report names its first message.
 - **Deaths.** On news of a death, a tracker asks to replay each family with an open message on a dead
   worker, and keeps every other family as it was. In those, it asks after each open message whose
-  sender has died. It does the same for the children in a report that comes after the news.
+  sender has died, unless it has asked before. It does the same for the children in a report that
+  comes after the news.
 - **Missing messages.** A node's inbox answers "missing" exactly if the message hasn't arrived, and
   refuses it from then on. That answer causes a replay exactly if the message is still open.
 - **The source** acknowledges an input only for its latest attempt, replays only the attempt that's

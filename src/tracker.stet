@@ -9,6 +9,9 @@ pub type Tracker {
   families: Map<Attempt, Family> = Map(),
   // Attempts whose verdict has been sent. Without this, a late report would open a family again.
   decided: Set<Attempt> = Set(),
+  // The messages that it has asked after. Once is enough, since the link repeats the question until
+  // the holder has it, and if the holder dies, the family is replayed anyway.
+  asked: Set<Descendant> = Set(),
 }
   claim every attempt, family in @families {
     family.attempt == attempt and not @decided.has(attempt)
@@ -36,6 +39,17 @@ spec fn asks_for_replay(letters: [Letter], attempt: Attempt) -> Bool {
   any letter in letters { letter is :replay(lost) and lost.attempt == attempt }
 }
 
+// A message only counts as asked after if it has had an inquiry, and then it gets no other.
+spec fn Tracker.asks_once(self, was: Tracker, letters: [Letter]) -> Bool {
+  every message: Descendant {
+    if letters.has(:inquiry(message)) {
+      @asked.has(message) and not was.asked.has(message)
+    } else {
+      @asked.has(message) == was.asked.has(message)
+    }
+  }
+}
+
 pub fn Tracker.on_report(edit self, report: Report, roster: Roster) -> List<Letter> {
   // An attempt is completed exactly when its own reports show that everything has finished.
   claim every attempt: Attempt {
@@ -60,8 +74,10 @@ pub fn Tracker.on_report(edit self, report: Report, roster: Roster) -> List<Lett
   // Nor for one whose maker is, without asking whether it arrived.
   claim every id in report.created {
     child = Descendant { attempt: report.attempt, id }
-    if @is_open(child) and roster.is_dead(id.maker) { result.has(:inquiry(child)) }
+    if @is_open(child) and roster.is_dead(id.maker) { @asked.has(child) }
   }
+
+  claim @asks_once(old self, result)
 
   // A report has no effect on any other attempt, whether of the same input or of another.
   claim every other: Attempt { other == report.attempt or @is_unchanged(old self, other) }
@@ -92,7 +108,8 @@ pub fn Tracker.on_report(edit self, report: Report, roster: Roster) -> List<Lett
   }
 
   // A child may have been sent to a worker whose death this tracker has already dealt with.
-  letters = assess(attempt, report.created.filter(child => family.open.has(child)), roster)
+  open_children = report.created.filter(child => family.open.has(child))
+  letters = assess(attempt, open_children, @asked, roster)
   @carry_out(letters)
   letters
 }
@@ -120,22 +137,25 @@ pub fn Tracker.on_death(edit self, roster: Roster) -> List<Letter> {
     }
   }
 
-  // In those, it asks after each open message whose maker has died.
+  // In those, it asks after each open message whose maker has died, unless it has already.
   claim every attempt, family in @families {
     every id in family.open {
-      if roster.is_dead(id.maker) { result.has(:inquiry(Descendant { attempt, id })) }
+      if roster.is_dead(id.maker) { @asked.has(Descendant { attempt, id }) }
     }
   }
+
+  claim @asks_once(old self, result)
 
   var letters = List<Letter>()
   for attempt, family in @families {
     invariant every done, was in @families {
       _rest.has(done) or asks_for_replay(letters, done) or every id in was.open {
-        if roster.is_dead(id.maker) { letters.has(:inquiry(Descendant { attempt: done, id })) }
+        message = Descendant { attempt: done, id }
+        if roster.is_dead(id.maker) { @asked.has(message) or letters.has(:inquiry(message)) }
       }
     }
 
-    letters.append(assess(attempt, family.open.keys(), roster))
+    letters.append(assess(attempt, family.open.keys(), @asked, roster))
   }
 
   @carry_out(letters)
@@ -144,6 +164,7 @@ pub fn Tracker.on_death(edit self, roster: Roster) -> List<Letter> {
 
 pub fn Tracker.on_missing(edit self, message: Descendant) -> List<Letter> {
   claim result == if (old self).is_open(message) { [Letter.replay(message)] } else { [] }
+  claim @asks_once(old self, result)
   claim every attempt: Attempt {
     if asks_for_replay(result, attempt) {
       @decided.has(attempt)
@@ -158,8 +179,12 @@ pub fn Tracker.on_missing(edit self, message: Descendant) -> List<Letter> {
   [:replay(message)]
 }
 
-// Closes each attempt that these letters ask to replay.
+// Closes each attempt that these letters ask to replay, and remembers their inquiries.
 fn Tracker.carry_out(edit self, letters: [Letter]) {
+  claim every message: Descendant {
+    @asked.has(message) == ((old @asked).has(message) or letters.has(:inquiry(message)))
+  }
+
   claim every attempt: Attempt {
     if asks_for_replay(letters, attempt) {
       @decided.has(attempt)
@@ -170,6 +195,7 @@ fn Tracker.carry_out(edit self, letters: [Letter]) {
 
   for letter in letters {
     if letter is :replay(lost) { @decide(lost.attempt) }
+    if letter is :inquiry(message) { @asked.add(message) }
   }
 }
 
@@ -179,17 +205,23 @@ fn Tracker.decide(edit self, attempt: Attempt) {
 }
 
 // Decides what the known deaths mean for some of an attempt's open messages.
-fn assess(attempt: Attempt, open: [MessageId], roster: Roster) -> List<Letter> {
+fn assess(
+  attempt: Attempt,
+  open: [MessageId],
+  asked: Set<Descendant>,
+  roster: Roster,
+) -> List<Letter> {
   claim if any id in open { roster.is_dead(id.holder) } { asks_for_replay(result, attempt) }
   claim asks_for_replay(result, attempt) or every id in open {
-    if roster.is_dead(id.maker) { result.has(:inquiry(Descendant { attempt, id })) }
+    message = Descendant { attempt, id }
+    if roster.is_dead(id.maker) { asked.has(message) or result.has(:inquiry(message)) }
   }
 
   claim every letter in result {
     match letter {
       :replay(lost) =>
         lost.attempt == attempt and open.has(lost.id) and roster.is_dead(lost.id.holder)
-      :inquiry(_) => true
+      :inquiry(message) => not asked.has(message)
       else => false
     }
   }
@@ -200,5 +232,8 @@ fn assess(attempt: Attempt, open: [MessageId], roster: Roster) -> List<Letter> {
 
   // If a message's maker has died, nobody will send it again. It may well have arrived, though, and
   // only its holder knows.
-  open.filter(id => roster.is_dead(id.maker)).map(id => Letter.inquiry(Descendant { attempt, id }))
+  open
+    .map(id => Descendant { attempt, id })
+    .filter(message => roster.is_dead(message.id.maker) and not asked.has(message))
+    .map(message => Letter.inquiry(message))
 }
