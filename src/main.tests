@@ -105,6 +105,13 @@ test "a scenario can't send control characters to the terminal" with scenarios {
   })
 }
 
+test "outputs that differ only in a direction mark are printed differently" with scenarios {
+  with_tool(() => {
+    result = run_command("", input: "delay 1\nstage s upper\ninput a\u{200e}\ninput a\u{200f}")
+    expect result.stdout.contains("Final outputs\n  \"A\\u200e\"\n  \"A\\u200f\"\n")
+  })
+}
+
 fn refusal(message: Str) -> CommandResult {
   CommandResult { exit_code: 2, stderr: "descendants: {message}\n" }
 }
