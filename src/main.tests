@@ -1,4 +1,5 @@
 // These tests run the real main on a simulated machine.
+import json
 import server/scenarios { CommandResult, run_command, write_file }
 
 const orders: [u8] = embed "../examples/orders.txt"
@@ -110,6 +111,35 @@ test "outputs that differ only in a direction mark are printed differently" with
     result = run_command("", input: "delay 1\nstage s upper\ninput a\u{200e}\ninput a\u{200f}")
     expect result.stdout.contains("Final outputs\n  \"A\\u200e\"\n  \"A\\u200f\"\n")
   })
+}
+
+// Sends a text through unchanged, and reads it back from the tree and from the final outputs.
+fn expect_printed_exactly(text: Str) {
+  with_tool(() => {
+    lines = run_command("", input: "stage s keep ''\ninput {text}").stdout.lines()
+    expect lines.all(line => line.chars.all(c => not c.is_unsafe_to_print()))
+
+    // The text is in quotes on three lines: two of the tree, and the output.
+    quoted = lines.filter_map(line => line[try line.find('"')..=try line.find_last('"')])
+    expect quoted.map(literal => json.decode<Text>(literal)) == [text, text, text]
+  })
+}
+
+// A line feed would end the input, and the brackets keep its spaces from being trimmed.
+fn as_input(text: Str) -> Text { "[{text.replace("\n", "")}]" }
+
+test "any text can be read back from what's printed" (text: Text) with scenarios {
+  expect_printed_exactly(as_input(text))
+}
+
+test "so can every character of the first and last planes of Unicode" with scenarios {
+  var text = ""
+  plane = each(0, 16)
+  for code in plane * 0x10000..(plane + 1) * 0x10000 {
+    if Char.of(u32(code)) is some(c) { text.push_char(c) }
+  }
+
+  expect_printed_exactly(as_input(text))
 }
 
 fn refusal(message: Str) -> CommandResult {
