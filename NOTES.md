@@ -26,6 +26,8 @@
 - Two outputs with the same text are both written, if they come from different inputs, different
   parts of a split, or different routes through the stages.
 - Final outputs are listed in the order that they were written.
+- Texts are printed as JSON strings. Control characters and direction marks are escaped, as in
+  `\u200f`, there and in a stage's name.
 - Which messages share a group depends on timing, unless each key has exactly enough for one group.
 - A node is down for one tick more than the network's longest delay. Killing it meanwhile does
   nothing. Whatever is sent to it until the sender hears of its restart is lost with it.

@@ -3,7 +3,6 @@
 // Reads a scenario, simulates it, and prints the family trees, replays and final outputs.
 import cli
 import io
-import printf
 import system
 import ./genealogy { Genealogy }
 import ./parser { Invalid }
@@ -43,7 +42,7 @@ fn main() -> u8 {
   run = simulation.run(scenario, options.seed)
   genealogy = Genealogy.of(run.history)
   io.with_stdout(add => printout.write(run, genealogy, scenario.pipeline, line => {
-    add("{printf.replace_control_chars(line)}\n")
+    add("{printout.escape_unsafe(line)}\n")
   })) catch e {
     return report_error(3, "the output is incomplete: {e}")
   }

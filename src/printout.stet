@@ -31,6 +31,21 @@ pub fn write<E>(run: Run, genealogy: Genealogy, pipeline: Pipeline, print: fn(St
   )
 }
 
+// Makes a line safe for a terminal. It uses JSON's escapes, so a quoted text can still be read
+// back.
+pub fn escape_unsafe(line: Str) -> Text {
+  var escaped = ""
+  for c in line.chars {
+    if c.is_unsafe_to_print() {
+      for unit in "{c}".to_utf16() { escaped.add("\\u{Int(unit).hex(4)}") }
+    } else {
+      escaped.push_char(c)
+    }
+  }
+
+  escaped
+}
+
 fn write_list<E>(title: Str, items: [Text], print: fn(Str) fails E) {
   print(title)
   for item in items { print("  {item}") }
