@@ -46,6 +46,10 @@ test operation {
   "join 3"      => :join(JoinRule { size: 3, key_end: none, wait: none })
 }
 
+test "a space at the end of a line may be quoted with a backslash" {
+  expect operation(`split ,\ `) == :transform(:split(", "))
+}
+
 test "a byte-order mark and Windows line ends are ignored, and a delay may be one number" {
   scenario = parse("\u{feff}stage s words\r\ndelay 3\r\ninput a\r\n")
   expect scenario.inputs == ["a"] and scenario.network.delay == Delay { shortest: 3, longest: 3 }
