@@ -50,6 +50,14 @@ test "a space at the end of a line may be quoted with a backslash" {
   expect operation(`split ,\ `) == :transform(:split(", "))
 }
 
+test "any text is read back, however it's quoted" (drawn: Text) {
+  // A line feed would end the line, and so would a carriage return just before it.
+  text = drawn.replace("\n", "").replace("\r", "") + each("x", " ", "\t")
+  quoted = each(shlex.quote(text), text.char_list().map(c => "\\{c}").join(""))
+  line_end = each("", "\n", "\r\n", " \t\n")
+  expect operation("prefix {quoted}{line_end}") == :transform(:prefix(text))
+}
+
 test "a byte-order mark and Windows line ends are ignored, and a delay may be one number" {
   scenario = parse("\u{feff}stage s words\r\ndelay 3\r\ninput a\r\n")
   expect scenario.inputs == ["a"] and scenario.network.delay == Delay { shortest: 3, longest: 3 }
