@@ -32,7 +32,7 @@ type Draft {
 pub fn parse(text: Str) -> Scenario {
   var draft = Draft {}
   for index, line in text.trim_prefix("\u{feff}").lines() {
-    draft.read_line(line.trim(), index + 1) catch mistake {
+    draft.read_line(line.trim_start(), index + 1) catch mistake {
       fail Invalid { line: index + 1, message: mistake.message }
     }
   }
@@ -43,12 +43,12 @@ pub fn parse(text: Str) -> Scenario {
 fn Draft.read_line(edit self, text: Str, line: Int) {
   keyword = text.words().first() else return
   if keyword.starts_with("#") { return }
-  rest = text.trim_prefix(keyword).trim()
+  rest = text.trim_prefix(keyword)
   match keyword {
-    "input" => @inputs.push(rest)
-    "stage" => @add_stage(split_words(rest), line)
+    "input" => @inputs.push(rest.trim())
+    "stage" => @add_stage(split_words(rest), line)  // It isn't trimmed: a last space may be quoted.
     "kill" => @kills.push(KillLine { line, kill: read_kill(split_words(rest)) })
-    else => @set(keyword, rest)
+    else => @set(keyword, rest.trim())
   }
 }
 
