@@ -82,16 +82,18 @@ These are proved, each of one part of one node, for every input and state:
   family of every message that they were made from. An attempt's first report names its first message.
 - **Deaths.** On news of a death, a tracker asks to replay each family with an open message on a dead
   worker, and keeps every other family as it was. In those, it asks after each open message whose
-  sender has died, unless it has asked before. It does the same for the children in a report that
-  comes after the news.
+  sender has died, unless it has asked before, and it never asks after a live sender's message. It
+  does the same for the children in a report that comes after the news.
 - **Missing messages.** A node's inbox answers "missing" exactly if the message hasn't arrived, and
-  refuses it from then on. That answer causes a replay exactly if the message is still open.
+  refuses it from then on. That answer causes a replay exactly if the message is still open. A worker
+  queues each message that it lets in, and takes them out one at a time, in order.
 - **The source** acknowledges an input only for its latest attempt, replays only the attempt that's
   named, and never replays an input that it has acknowledged. Each attempt starts from the same text
-  and piece.
+  and piece, on a tracker that isn't known to be dead.
 - **Joins.** A new piece waits, or is joined with all that were waiting for its key. One that comes
   back gets its old group and text, and that copy is only left out if each of its families has had
-  one. A worker keeps all that's in its journal, and its restart clears all its other work.
+  one. The journal gains just the pieces that are joined. A worker keeps all that's in its journal,
+  and its restart clears all its other work.
 - **The sink** never writes a piece twice, and a message only finishes there once its piece is written.
 - **Resending.** A link keeps each letter, to send it again, until its receipt comes or its recipient
   is known to be dead.
@@ -101,8 +103,9 @@ if it had. The proof that no piece moves to a second group rests on that check.
 
 The proofs stop where the parts are put together. That a node hands each letter and alarm to the
 right part and acts on the answer (src/role.stet, src/process.stet) is only tested, apart from the
-steps that turn letters into packets. So are what a stage makes of a text, when a join closes a group,
-that a replay makes the same pieces after the first, and that every run comes to an end.
+steps that turn letters into packets. So are which node a letter goes to, what a stage makes of a
+text, a join's keys and joined texts, when it closes a group, that a replay makes the same pieces
+after the first, and that every run comes to an end.
 
 So it's only tested that the nodes keep the rules in NOTES.md *together*. The tests run random
 pipelines of every operation, with random networks and deaths, and check each history twice:

@@ -9,12 +9,27 @@ pub type Inbox { pub readonly statuses: Map<MessageId, Status> = Map() }
     every id, status in old @statuses { @statuses.get(id) == status }
   }
 
-pub fn Inbox.new() -> Inbox { Inbox {} }
+pub fn Inbox.new() -> Inbox {
+  claim result.statuses.is_empty()
+
+  Inbox {}
+}
+
+// This message has come, and nothing else is new.
+pub spec fn Inbox.has_received(self, was: Inbox, id: MessageId) -> Bool {
+  @statuses.get(id) == (was.statuses.get(id) else :arrived) and @is_same_but_for(was, id)
+}
+
+spec fn Inbox.is_same_but_for(self, was: Inbox, id: MessageId) -> Bool {
+  every other: MessageId {
+    other == id or @statuses.get(other) == was.statuses.get(other)
+  }
+}
 
 // Returns whether the message should be processed.
 pub fn Inbox.accept(edit self, id: MessageId) -> Bool {
   claim result == not (old @statuses).has(id)
-  claim if result { @statuses.get(id) == :arrived }
+  claim @has_received(old self, id)
 
   if @statuses.has(id) { return false }
   @statuses[id] = :arrived
@@ -28,6 +43,8 @@ pub fn Inbox.on_inquiry(edit self, message: Descendant) -> List<Letter> {
   } else {
     result == [Letter.missing(message)] and @statuses.get(message.id) == :given_up
   }
+
+  claim @is_same_but_for(old self, message.id)
 
   match @statuses.get_or_insert(message.id, :given_up) {
     :arrived => []

@@ -41,9 +41,13 @@ pub type Joiner {
   served: Map<Size, Set<Attempt>> = Map(),
 }
   claim every _, batch in @batches {
-    every message in batch.messages { batch.texts.has(message.payload.piece) }
+    every piece: Piece { batch.texts.has(piece) == has_piece(batch.messages, piece) }
   }
   claim every method { @journal.keeps(old @journal) }
+
+spec fn has_piece(messages: [Message], piece: Piece) -> Bool {
+  any message in messages { message.payload.piece == piece }
+}
 
 pub fn Joiner.new() -> Joiner { Joiner {} }
 
@@ -96,6 +100,14 @@ pub fn Joiner.offer(edit self, message: Message, stage: Size, rule: JoinRule) ->
   }
 
   claim if result is :joined(joined) | :rebuilt(joined) { @has_saved(joined) }
+
+  // No piece gets into the journal without being joined, or it would be taken for one that had.
+  claim every piece: Piece {
+    @journal.group_of.has(piece)
+      == ((old @journal).group_of.has(piece)
+        or (result is :joined(joined) and has_piece(joined.parts, piece)))
+  }
+
   claim every key: BatchKey {
     (key == own and earlier_group is none) or identical(@waiting(key), (old self).waiting(key))
   }
@@ -132,6 +144,12 @@ pub fn Joiner.offer(edit self, message: Message, stage: Size, rule: JoinRule) ->
 pub fn Joiner.on_deadline(edit self, deadline: Deadline) -> Joined? {
   claim if result is some(joined) {
     identical(joined.parts, (old self).waiting(deadline.batch)) and @has_saved(joined)
+  }
+
+  claim every piece: Piece {
+    @journal.group_of.has(piece)
+      == ((old @journal).group_of.has(piece)
+        or (result is some(joined) and has_piece(joined.parts, piece)))
   }
 
   claim every key: BatchKey {

@@ -23,6 +23,9 @@ pub fn Journal.record(edit self, members: [Piece], take text: Text) -> Size {
   require members.all(piece => not @group_of.has(piece))
   claim result == old @texts.size and @texts == old @texts + [old text]
   claim every piece in members { @group_of.get(piece) == result }
+  claim every piece: Piece {
+    members.has(piece) or @group_of.get(piece) == (old @group_of).get(piece)
+  }
 
   group = @texts.size
   @texts.push(text)

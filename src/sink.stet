@@ -36,6 +36,7 @@ pub fn Sink.on_message(edit self, message: Message) -> Step? {
   }
 
   claim (result is none) == (old @inbox).statuses.has(message.id)
+  claim @inbox.has_received(old @inbox, message.id)
 
   if not @inbox.accept(message.id) { return none }
   payload = message.payload

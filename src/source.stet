@@ -43,7 +43,7 @@ pub fn Source.new() -> Source { Source { dispatcher: Dispatcher.new(source_life)
 
 pub fn Source.admit(edit self, text: Str, pipeline: Pipeline, roster: Roster) -> Start {
   claim @inputs == old @inputs + [Input { text, attempt: result.attempt }]
-  claim result.begins(@inputs[old @inputs.size])
+  claim result.begins(@inputs[old @inputs.size]) and not roster.is_dead(result.attempt.tracker)
 
   input = @inputs.size
   tracker = roster.latest(:tracker(input % pipeline.trackers))

@@ -77,6 +77,11 @@ pub fn Tracker.on_report(edit self, report: Report, roster: Roster) -> List<Lett
     if @is_open(child) and roster.is_dead(id.maker) { @asked.has(child) }
   }
 
+  // It asks after no other, since an inquiry makes a holder refuse a message that's on its way.
+  claim every letter in result {
+    if letter is :inquiry(message) { @is_open(message) and roster.is_dead(message.id.maker) }
+  }
+
   claim @asks_once(old self, result)
 
   // A report has no effect on any other attempt, whether of the same input or of another.
@@ -141,6 +146,13 @@ pub fn Tracker.on_death(edit self, roster: Roster) -> List<Letter> {
   claim every attempt, family in @families {
     every id in family.open {
       if roster.is_dead(id.maker) { @asked.has(Descendant { attempt, id }) }
+    }
+  }
+
+  // It asks after no other.
+  claim every letter in result {
+    if letter is :inquiry(message) {
+      (old self).is_open(message) and roster.is_dead(message.id.maker)
     }
   }
 
@@ -221,7 +233,11 @@ fn assess(
     match letter {
       :replay(lost) =>
         lost.attempt == attempt and open.has(lost.id) and roster.is_dead(lost.id.holder)
-      :inquiry(message) => not asked.has(message)
+      :inquiry(message) => message.attempt == attempt
+        and open.has(message.id)
+        and roster.is_dead(message.id.maker)
+        and not asked.has(message)
+        and not asks_for_replay(result, attempt)
       else => false
     }
   }

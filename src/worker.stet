@@ -42,8 +42,13 @@ pub fn Worker.is_idle(self) -> Bool { @queue.is_empty() }
 
 pub fn Worker.on_message(edit self, take message: Message) {
   // A message is queued exactly if it has neither come before nor been given up as missing.
-  claim @queue.size
-    == old @queue.size + if (old @inbox).statuses.has(old message.id) { 0 } else { 1 }
+  claim if (old @inbox).statuses.has(old message.id) {
+    identical(@queue, old @queue)
+  } else {
+    identical(@queue.stand_in(), (old @queue).stand_in() + [old message])
+  }
+
+  claim @inbox.has_received(old @inbox, old message.id)
 
   if @inbox.accept(message.id) { @queue.push_back(message) }
 }
@@ -56,6 +61,9 @@ pub fn Worker.work(edit self, pipeline: Pipeline, roster: Roster) -> Progress? {
     some(:stepped(step)) => step.finished.has(old @queue[0])
     some(:held(id, _)) => id == old @queue[0].id
   }
+
+  // The others keep their places.
+  claim result is none or identical(@queue.stand_in(), (old @queue).stand_in()[1..])
 
   message = try @queue.pop_front()
   :stage(index) = message.payload.target else panic("only the sink is sent outputs")
