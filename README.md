@@ -32,7 +32,7 @@ two are replayed, inputs 3 and 4 aren't, and each output is written once. This i
 
 The same scenario and `--seed` always give the same run. The exit code is 0 if every input was
 acknowledged, 1 if some are left waiting at a join, 2 for a bad scenario or option, and 3 if the
-result couldn't be printed.
+result couldn't be printed. A closed pipe, as with `| head`, ends it quietly with 141.
 
 ## Writing a scenario
 Each line has one instruction, and a line that starts with `#` is a comment. Time is in ticks, and a
@@ -111,6 +111,7 @@ So it's only tested that the nodes keep the rules in NOTES.md *together*. The te
 pipelines of every operation, with random networks and deaths, and check each history twice:
 - src/audit.tests works out the families without trusting the trackers, for rules 1 to 4 and 6. If a
   replay is blamed on a report or a message that didn't get through, it must really have been dropped.
+  No tracker may ask after a message twice.
 - src/ledger.tests follows a plain model of the stages, for rule 5. No output is written twice, and
   all of an input's outputs are written by the time that it's acknowledged.
 

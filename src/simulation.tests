@@ -143,6 +143,25 @@ test "losing a joined message replays both of its inputs" {
   expect result.replayed_inputs() == [0, 1] and result.texts() == ["ANN:JAM+ANN:TEA"]
 }
 
+// This is the first question in NOTES.md. The first input is replayed for its tracker's death, and
+// its copy of the joined message is lost after the second input has been acknowledged.
+test "losing a rebuilt copy of a joined message doesn't replay a partner that has had its own" {
+  result = checked_run(Scenario {
+    pipeline: Pipeline {
+      stages: [
+        Stage { name: "pack", operation: :join(JoinRule { size: 2 }), next: [:stage(1)] },
+        Stage { name: "loud", operation: :transform(:upper), next: [:output] },
+      ],
+    },
+    inputs: ["a", "b"],
+    network: steady,
+    kills: [Kill { node: :tracker(0), tick: 4 }, Kill { node: :worker(1), tick: 11 }],
+  })
+
+  expect result.situations().has("rebuilt") and result.situations().has("lost with its holder")
+  expect result.replayed_inputs() == [0, 0] and result.texts() == ["A+B"]
+}
+
 test "an input isn't acknowledged while one of its messages waits for a partner" {
   result = checked_run(orders(["ann:tea bo:pie", "ann:jam"]))
   expect result.acknowledged_count() == 1 and result.texts() == ["ANN:JAM+ANN:TEA"]

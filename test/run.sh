@@ -40,5 +40,10 @@ expect_text err 'no such file or folder'
 expect_exit 3 sh -c '"$PROGRAM" scenario > /dev/full'
 expect_text err 'the output is incomplete'
 
+# This prints far more than a pipe holds.
+seq 20000 | sed 's/^/input /' | cat scenario - > long
+{ "$PROGRAM" long || echo $? > code; } | head -n 1 > out
+expect_text code 141
+
 expect_exit 0 "$PROGRAM" --help
 expect_text out usage
