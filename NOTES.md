@@ -1,6 +1,9 @@
 # Notes
 
 ## Open questions about the spec
+None. The owner has accepted these five answers as they stand.
+
+### Settled
 - **What happens when one input of a join is replayed, and its partners aren't?** Their messages
   won't come again, and grouping it with others would double an output. So a join saves each group
   on its worker's disk, and rebuilds the same joined message for a member that comes back. That copy
@@ -21,13 +24,24 @@
   trackers, so those two stand for a durable queue and a database, and never die.
 
 ## Rules that must always hold
-1. An input is acknowledged only when all its descendants in its latest attempt have finished.
-2. An input whose descendant was lost is replayed. Losing a joined message replays every input that
-   it descends from. For a copy that a replay rebuilt, see the first question.
-3. No other input is replayed, unless its tracker died, or a report on it died with a worker.
+1. An input is acknowledged only when all its descendants in its latest attempt have finished. An
+   attempt with a failed message is never acknowledged.
+2. An input whose descendant was lost is replayed, unless that attempt has already ended. Losing a
+   joined message replays every input that it descends from. For a copy that a replay rebuilt, see
+   the first question.
+3. No other input is replayed, unless its attempt failed or timed out, its tracker died, or a report
+   on it died with a worker.
 4. Reports from an earlier attempt never complete a later one.
-5. A replay never doubles a final output, and no output of an acknowledged input is missing.
-6. A family that has finished is acknowledged, however its reports were repeated or reordered.
+5. A replay or a retry never doubles a final output, and no output of an acknowledged input is
+   missing.
+6. A family that has finished is acknowledged, however its reports were repeated or reordered, unless
+   its attempt ends first. An attempt ends once, by the first thing that the source learns.
+7. Every input ends in exactly one way: acknowledged, set aside, or left waiting at a join. With a
+   timeout, none is left waiting. One that's set aside is never replayed or acknowledged afterwards.
+8. An input is set aside exactly when `retries` + 1 of its attempts have ended by failing or timing
+   out, whoever dies and however packets are repeated or reordered.
+9. A retry waits out its whole backoff, whoever dies. A replay for a death never waits, and uses up
+   no retries.
 
 ## Other rules that a user would notice
 - Two outputs with the same text are both written, if they come from different inputs, different
@@ -46,3 +60,12 @@
 - The spaces around an input are trimmed, and an input may be empty. For that and for `words`, only
   ASCII's spaces count.
 - A setting may be given only once. Each number of ticks in a scenario is at most 1,000,000,000.
+- `first N` counts all of an input's attempts, including those that were given up for a death. A
+  rebuilt copy of a joined message goes by the attempts of the message that came back.
+- If the news of a failure is lost with a worker or a tracker, the attempt ends as a death, and uses
+  up no retry. Its message is still shown as FAILED.
+- A timeout beats any news that reaches the source on the same tick, even that of a tracker's death.
+- An input whose attempts all timed out is set aside even if all its outputs were written.
+- A set-aside input's message may stay at a join for ever. That input doesn't count as left waiting.
+- An input contributed to all that was made from a group that it's in, through any later splits and
+  joins.
