@@ -32,7 +32,7 @@ fn route(payload: Payload, serial: Size, pipeline: Pipeline) -> Node {
   :stage(index) = payload.target else return :sink
   stage = pipeline.stages[index]
   turn = match stage.operation {
-    :transform(_) => serial - 1
+    :transform(_) | :check(_) => serial - 1
     :join(rule) => Int(fnv.hash_32("{stage.name} {rule.key(payload.text)}"))
   }
 

@@ -1,5 +1,5 @@
 // Sorts a run's history by input and by message, so that the family trees can be drawn.
-import ./history { Cause, Entry }
+import ./history { Cause, Entry, Failure }
 import ./protocol { Attempt, Life, Message, MessageId }
 import ./step { Step }
 
@@ -14,11 +14,12 @@ pub data AttemptRecord {
   ending: Ending? = none,
 }
 
-pub type Ending = acknowledged(tick: Int) | replayed(tick: Int, Cause)
+pub type Ending = acknowledged(tick: Int) | replayed(tick: Int, Cause) | failed(tick: Int, Failure)
 
 pub type Genealogy {
   members: Map<MessageId, Member> = Map(),  // In the order that they were made.
   pub readonly attempts_by_input: List<List<AttemptRecord>> = [],
+  pub readonly set_aside: Set<Size> = Set(),    // These are inputs.
   pub readonly deaths: Map<Life, Int> = Map(),  // The tick at which each life ended.
 }
 
@@ -54,6 +55,8 @@ pub fn Genealogy.of(history: [Entry]) -> Genealogy {
       :held(id) => if not genealogy.deaths.has(id.holder) { genealogy.members[id].fate = :waiting }
       :acknowledged(attempt) => genealogy.end(attempt, :acknowledged(entry.tick))
       :replayed(attempt, cause) => genealogy.end(attempt, :replayed(entry.tick, cause))
+      :failed(attempt, failure) => genealogy.end(attempt, :failed(entry.tick, failure))
+      :set_aside(attempt, _) => genealogy.set_aside.add(attempt.input)
       :died(_) | :restarted(_) => {}
     }
   }

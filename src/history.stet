@@ -6,12 +6,17 @@ import ./step { Step }
 // Why an attempt was given up.
 pub type Cause = lost(MessageId) | tracker_died
 
+// Why an attempt failed.
+pub type Failure = message(MessageId)
+
 pub type Event =
   | started(Start)
   | stepped(Step)
   | held(MessageId)  // It began to wait at a join.
   | acknowledged(Attempt)
   | replayed(Attempt, Cause)
+  | failed(Attempt, Failure)
+  | set_aside(Attempt, Failure)
   | died(Life)
   | restarted(Life)
 

@@ -35,7 +35,7 @@ pub fn check_outputs(scenario: Scenario, run: Run) {
       // Every output of an input has been written by the time that it's acknowledged.
       :acknowledged(attempt) => expect ledger.outstanding(attempt.input) == []
       :died(life) => dead.add(life)
-      :replayed(_, _) | :restarted(_) => {}
+      :replayed(_, _) | :failed(_, _) | :set_aside(_, _) | :restarted(_) => {}
     }
   }
 
@@ -118,6 +118,10 @@ fn results(operation: Operation, texts: [Text], waited: Int) -> List<Text> {
     :transform(transform) => {
       expect texts.size == 1
       transformed(transform, texts[0])
+    }
+    :check(_) => {
+      expect texts.size == 1
+      texts
     }
     :join(rule) => {
       expect texts.all(text => key(rule, text) == key(rule, texts[0]))

@@ -47,5 +47,7 @@ fn main() -> u8 {
     return report_error(3, "the output is incomplete: {e}")
   }
 
-  if genealogy.acknowledged_count() == scenario.inputs.size { 0 } else { 1 }
+  set_aside = genealogy.set_aside.size
+  left_waiting = scenario.inputs.size - genealogy.acknowledged_count() - set_aside
+  if left_waiting > 0 { 1 } else if set_aside > 0 { 4 } else { 0 }
 }

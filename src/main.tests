@@ -99,6 +99,15 @@ test "an input that's left waiting at a join gives exit code 1" with scenarios {
   })
 }
 
+test "an input that's set aside gives exit code 4, unless another is left waiting" with scenarios {
+  with_tool(() => {
+    scenario = "stage check fail bad\nstage pack join 2\ninput bad\n"
+    result = run_command("", input: scenario)
+    expect result.exit_code == 4 and result.stdout.contains("0 outputs, 1 set aside\n")
+    expect run_command("", input: scenario + "input alone").exit_code == 1
+  })
+}
+
 test "a scenario can't send control characters to the terminal" with scenarios {
   with_tool(() => {
     result = run_command("", input: "stage a\u{1b}[2J upper\ninput b\u{1b}[2J")

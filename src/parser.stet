@@ -3,7 +3,8 @@ import shlex
 import ./joiner { GroupSize, JoinRule }
 import ./network { Delay, Network, Percent, Ticks }
 import ./pipeline {
-  NodeCount, Operation, Pipeline, Separator, Stage, Stages, default_trackers, default_workers,
+  AttemptCount, FailRule, NodeCount, Operation, Pipeline, Separator, Stage, Stages,
+  default_trackers, default_workers,
 }
 import ./protocol { Target }
 import ./scenario { Kill, Scenario, default_spacing }
@@ -123,9 +124,13 @@ fn read_operation(words: [Text]) -> (Operation, [Text]) {
     ["prefix", text, ..] => (:transform(:prefix(text)), words[2..])
     ["keep", text, ..] => (:transform(:keep(text)), words[2..])
     ["drop", text, ..] => (:transform(:drop(text)), words[2..])
+    ["fail", text, "first", count, ..] =>
+      (:check(FailRule { text, first: read_attempt_count(count) }), words[4..])
+    ["fail", text, ..] => (:check(FailRule { text }), words[2..])
     ["join", size, ..] => read_join(size, words[2..])
-    else =>
-      fail expected("words, upper, lower, split TEXT, prefix TEXT, keep TEXT, drop TEXT or join N")
+    else => fail expected(
+      "words, upper, lower, split TEXT, prefix TEXT, keep TEXT, drop TEXT, fail TEXT or join N"
+    )
   }
 }
 
@@ -171,6 +176,10 @@ fn read_separator(text: Str) -> Separator {
 
 fn read_node_count(text: Str) -> NodeCount {
   NodeCount.of(read_number(text)) else fail expected("a number from 1 to 10000")
+}
+
+fn read_attempt_count(text: Str) -> AttemptCount {
+  AttemptCount.of(read_number(text)) else fail expected("at least 1 attempt")
 }
 
 fn read_ticks(text: Str) -> Ticks {

@@ -37,13 +37,15 @@ test "a scenario with every instruction" {
 fn operation(text: Str) -> Operation { parse("stage s {text}").pipeline.stages[0].operation }
 
 test operation {
-  "words"       => :transform(:words)
-  "upper"       => :transform(:upper)
-  "lower"       => :transform(:lower)
-  "prefix 'a '" => :transform(:prefix("a "))
-  "keep a"      => :transform(:keep("a"))
-  "drop a"      => :transform(:drop("a"))
-  "join 3"      => :join(JoinRule { size: 3, key_end: none, wait: none })
+  "words"                    => :transform(:words)
+  "upper"                    => :transform(:upper)
+  "lower"                    => :transform(:lower)
+  "prefix 'a '"              => :transform(:prefix("a "))
+  "keep a"                   => :transform(:keep("a"))
+  "drop a"                   => :transform(:drop("a"))
+  "fail first"               => :check(FailRule { text: "first", first: none })
+  "fail a first 1 -> output" => :check(FailRule { text: "a", first: 1 })
+  "join 3"                   => :join(JoinRule { size: 3, key_end: none, wait: none })
 }
 
 test "a space at the end of a line may be quoted with a backslash" {
@@ -86,7 +88,9 @@ test complaint {
   "stage output upper"       => "the name 'output' is taken"
   "stage s split ''"         => "expected a separator that isn't empty"
   "stage s split 'a"         => "expected a closing quote"
-  "stage s split"            => "expected words, upper, lower, split TEXT, prefix TEXT, keep TEXT, drop TEXT or join N"
+  "stage s split"            => "expected words, upper, lower, split TEXT, prefix TEXT, keep TEXT, drop TEXT, fail TEXT or join N"
+  "stage s fail a first 0"   => "expected at least 1 attempt"
+  "stage s fail a first"     => "expected the end of the line, or '->' and where to send to"
   "stage s join 1"           => "expected a join of at least 2"
   "stage s upper ->"         => "expected the end of the line, or '->' and where to send to"
   "stage s join 2 by a by b" => "expected the end of the line, or '->' and where to send to"

@@ -1,7 +1,7 @@
 // The stages that the user describes, and what each does to a message's text.
 import unicode
 import ./joiner { JoinRule }
-import ./protocol { Node, Payload, Piece, Target }
+import ./protocol { Message, Node, Payload, Piece, Target }
 
 pub type NodeCount = Int where 1 <= it <= 10_000
 pub type Separator = Text where not it.is_empty()
@@ -26,7 +26,23 @@ pub fn Pipeline.nodes(self) -> List<Node> {
 
 // Each result of a stage goes to all of `next`.
 pub data Stage { name: Text, operation: Operation, next: List<Target> }
-pub type Operation = transform(Transform) | join(JoinRule)
+pub type Operation = transform(Transform) | join(JoinRule) | check(FailRule)
+
+pub type AttemptCount = Int where it >= 1
+
+// Fails the messages that contain `text`, in every attempt or only in an input's `first` few.
+pub data FailRule { text: Text, first: AttemptCount? = none }
+
+pub fn FailRule.rejects(self, message: Message) -> Bool {
+  // A joined message goes by its highest attempt number, so one late attempt is enough to pass.
+  claim result
+    == (message.payload.text.contains(@text)
+      and not any attempt in message.families { @first is some(last) and attempt.number > last })
+
+  if not message.payload.text.contains(@text) { return false }
+  last = @first else return true
+  message.families.all(attempt => attempt.number <= last)
+}
 
 // A replay relies on each of these giving the same results every time.
 pub type Transform =

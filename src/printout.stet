@@ -1,7 +1,7 @@
 // All that the command prints about a run.
 import json
 import ./genealogy { Genealogy }
-import ./history { Cause, Entry }
+import ./history { Cause, Entry, Failure }
 import ./pipeline { Pipeline }
 import ./protocol { Attempt }
 import ./simulation { Run }
@@ -11,7 +11,7 @@ pub fn write<E>(run: Run, genealogy: Genealogy, pipeline: Pipeline, print: fn(St
   trees.draw(genealogy, pipeline, print)
   write_list(
     "Deaths and replays",
-    run.history.filter_map(entry => incident(entry, genealogy)),
+    run.history.filter_map(entry => incident(entry, genealogy, pipeline)),
     print,
   )
   write_list("Final outputs", run.outputs.map(output => json.quote(output.text)), print)
@@ -20,9 +20,10 @@ pub fn write<E>(run: Run, genealogy: Genealogy, pipeline: Pipeline, print: fn(St
   replays =
     run.history.count(entry => entry.event is :replayed(_, _)).with_noun("replay", "replays")
   outputs = run.outputs.size.with_noun("output", "outputs")
-  print(
-    "{genealogy.acknowledged_count().with_commas()} of {inputs} acknowledged, {replays}, {outputs}"
-  )
+  acknowledged = genealogy.acknowledged_count().with_commas()
+  set_aside = genealogy.set_aside.size
+  ending = if set_aside == 0 { "" } else { ", {set_aside.with_commas()} set aside" }
+  print("{acknowledged} of {inputs} acknowledged, {replays}, {outputs}{ending}")
 
   traffic = run.traffic
   sent = traffic.sent.with_noun("packet", "packets")
@@ -53,13 +54,15 @@ fn write_list<E>(title: Str, items: [Text], print: fn(Str) fails E) {
   print("")
 }
 
-fn incident(entry: Entry, genealogy: Genealogy) -> Text? {
+fn incident(entry: Entry, genealogy: Genealogy, pipeline: Pipeline) -> Text? {
   what = match entry.event {
     :died(life) => "{life.node} died"
     :restarted(life) => "{life.node} restarted"
     :replayed(failed, cause) =>
       "input {failed.input + 1} replayed, as {reason(failed, cause, entry.tick, genealogy)}"
-    :started(_) | :stepped(_) | :held(_) | :acknowledged(_) => return none
+    :set_aside(failed, failure) =>
+      "input {failed.input + 1} set aside, as {failure_reason(failure, genealogy, pipeline)}"
+    :started(_) | :stepped(_) | :held(_) | :acknowledged(_) | :failed(_, _) => return none
   }
 
   "tick {entry.tick}: {what}"
@@ -75,4 +78,10 @@ fn reason(failed: Attempt, cause: Cause, now: Int, genealogy: Genealogy) -> Text
   } else {
     "{name} was lost with its sender, {id.maker.node}"
   }
+}
+
+fn failure_reason(failure: Failure, genealogy: Genealogy, pipeline: Pipeline) -> Text {
+  :message(id) = failure
+  :stage(index) = genealogy.member(id).message.payload.target else panic("only a stage can fail")
+  "#{genealogy.number(id)} failed at {pipeline.stages[index].name}"
 }

@@ -1,6 +1,6 @@
 // What each kind of node does about each letter and alarm. It answers with actions, and knows
 // nothing of packets or of the simulation.
-import ./history { Cause, Event }
+import ./history { Cause, Event, Failure }
 import ./joiner { Deadline }
 import ./pipeline { Pipeline }
 import ./protocol { Attempt, Letter, Life }
@@ -48,12 +48,14 @@ pub fn Role.on_letter(
         []
       }
       :replay(lost) => replay(edit source, lost.attempt, :lost(lost.id), pipeline, roster)
+      :failed(message) => fail_attempt(edit source, message.attempt, :message(message.id))
       :restarted(_) => source.untracked(roster)
         .flat_map(attempt => replay(edit source, attempt, :tracker_died, pipeline, roster))
       else => misdelivered()
     }
     :tracker(tracker) => send_all(match letter {
       :report(report) => tracker.on_report(report, roster)
+      :failure(message) => tracker.on_failure(message)
       :missing(message) => tracker.on_missing(message)
       :restarted(_) => tracker.on_death(roster)
       else => misdelivered()
@@ -106,6 +108,11 @@ fn replay(
 ) -> List<Action> {
   start = source.replay(failed, pipeline, roster) else return []
   [Action.note(:replayed(failed, cause))] + launch(start)
+}
+
+fn fail_attempt(edit source: Source, attempt: Attempt, failure: Failure) -> List<Action> {
+  if not source.on_failure(attempt) { return [] }
+  [:note(:failed(attempt, failure)), :note(:set_aside(attempt, failure))]
 }
 
 fn launch(start: Start) -> List<Action> {

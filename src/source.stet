@@ -5,10 +5,19 @@ import ./pipeline { Pipeline }
 import ./protocol { Attempt, Letter, Message, Payload, Piece, Report, root, source_life }
 import ./roster { Roster }
 
-pub data Input { text: Text, attempt: Attempt, is_acknowledged: Bool = false }
+pub type State = running | acknowledged | set_aside
+
+// `attempt` is the latest one.
+pub data Input { text: Text, attempt: Attempt, state: State = :running }
 
 pub type Source { pub readonly inputs: List<Input> = [], dispatcher: Dispatcher }
   claim every index, input in @inputs { input.attempt.input == index }
+  // An input that's acknowledged or set aside stays so, and has no more attempts.
+  claim every method {
+    every index, was in old @inputs {
+      if was.state is :acknowledged | :set_aside { @inputs.get(index) == was }
+    }
+  }
 
 // An attempt and its first message.
 pub data Start { attempt: Attempt, message: Message }
@@ -53,9 +62,7 @@ pub fn Source.admit(edit self, text: Str, pipeline: Pipeline, roster: Roster) ->
 
 // A verdict only counts if it's about an input's latest attempt, and is the first on that attempt.
 fn Source.is_pending(self, attempt: Attempt) -> Bool {
-  @inputs.get(attempt.input) is some(input)
-    and input.attempt == attempt
-    and not input.is_acknowledged
+  @inputs.get(attempt.input) is some(input) and input.attempt == attempt and input.state == :running
 }
 
 // Returns whether this acknowledged the input.
@@ -66,11 +73,18 @@ pub fn Source.on_complete(edit self, attempt: Attempt) -> Bool {
   // An input is acknowledged by the completion of its latest attempt, and by no other.
   claim every index, was in old @inputs {
     @inputs[index]
-      == Input { ..was, is_acknowledged: was.is_acknowledged or was.attempt == attempt }
+      == if result and was.attempt == attempt { Input { ..was, state: :acknowledged } } else { was }
   }
 
   if not @is_pending(attempt) { return false }
-  @inputs[attempt.input].is_acknowledged = true
+  @inputs[attempt.input].state = :acknowledged
+  true
+}
+
+// Returns whether this set the input aside.
+pub fn Source.on_failure(edit self, attempt: Attempt) -> Bool {
+  if not @is_pending(attempt) { return false }
+  @inputs[attempt.input].state = :set_aside
   true
 }
 
@@ -82,12 +96,12 @@ pub fn Source.replay(edit self, failed: Attempt, pipeline: Pipeline, roster: Ros
 
   claim @inputs.size == old @inputs.size
 
-  // Only the input that was asked for is replayed, under a higher number, and never once it has
-  // been acknowledged.
+  // Only the input that was asked for is replayed, under a higher number, and never once its
+  // attempt has ended.
   claim every index, was in old @inputs {
     now = @inputs[index]
-    if was.attempt == failed and not was.is_acknowledged {
-      now.attempt.number == failed.number + 1 and now.text == was.text and not now.is_acknowledged
+    if was.attempt == failed and was.state == :running {
+      now.attempt.number == failed.number + 1 and now.text == was.text and now.state == :running
     } else {
       now == was
     }
@@ -106,7 +120,7 @@ pub fn Source.untracked(self, roster: Roster) -> List<Attempt> {
   }
 
   @inputs
-    .filter(input => not input.is_acknowledged and roster.is_dead(input.attempt.tracker))
+    .filter(input => input.state == :running and roster.is_dead(input.attempt.tracker))
     .map(input => input.attempt)
 }
 

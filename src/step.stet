@@ -1,14 +1,21 @@
 // One piece of work by a worker or the sink, and the letters that it leads to.
 import ./dispatcher { Dispatcher }
 import ./pipeline { Pipeline }
-import ./protocol { Attempt, Letter, Message, Payload, Report }
+import ./protocol { Attempt, Descendant, Letter, Message, Payload, Report }
 import ./roster { Roster }
 
-pub type Outcome = transformed | joined | rebuilt | already_joined | written | already_written
+pub type Outcome =
+  | transformed
+  | joined
+  | rebuilt
+  | already_joined
+  | written
+  | already_written
+  | failed
 
 pub type Step {
   pub readonly outcome: Outcome,
-  pub readonly finished: List<Message>,
+  pub readonly finished: List<Message>,  // What it used up, even if that failed.
   pub readonly created: List<Message>,
 }
   // A message belongs to every family of every message that it was made from, and to no other.
@@ -66,27 +73,42 @@ pub fn Step.reports(self) -> List<Report> {
 }
 
 pub fn Step.letters(self) -> List<Letter> {
-  // Each child is sent, and each family of each finished message gets a report.
+  // Each child is sent, and each family of each message hears that it finished, or that it failed.
   claim every child in @created { result.has(:message(child)) }
   claim every parent in @finished {
     every attempt in parent.families {
-      any letter in result {
-        letter is :report(report) and report.attempt == attempt and report.finished == parent.id
+      if @outcome == :failed {
+        result.has(:failure(Descendant { attempt, id: parent.id }))
+      } else {
+        any letter in result {
+          letter is :report(report) and report.attempt == attempt and report.finished == parent.id
+        }
       }
     }
   }
 
-  // Nothing else is sent, and no report leaves out a child.
+  // Nothing else is sent, and no report leaves out a child. A failed message is never reported as
+  // finished, so no order of arrival can complete its attempts.
   claim every letter in result {
     match letter {
       :message(child) => @created.has(child)
-      :report(report) => report.created == @created.map(child => child.id)
+      :report(report) => @outcome != :failed
+        and report.created == @created.map(child => child.id)
         and any parent in @finished {
           parent.id == report.finished and parent.families.has(report.attempt)
         }
+      :failure(message) => @outcome == :failed and any parent in @finished {
+        parent.id == message.id and parent.families.has(message.attempt)
+      }
       else => false
     }
   }
 
-  @created.map(child => Letter.message(child)) + @reports().map(report => Letter.report(report))
+  news = @reports().map(report => if @outcome == :failed {
+    Letter.failure(Descendant { attempt: report.attempt, id: report.finished })
+  } else {
+    Letter.report(report)
+  })
+
+  @created.map(child => Letter.message(child)) + news
 }

@@ -1,6 +1,6 @@
-// A tracker follows the families of some of the inputs, and tells the source when to acknowledge
-// or replay each. It keeps everything in memory, and uses no timeouts, so slow work is never
-// mistaken for lost work.
+// A tracker follows the families of some of the inputs, and tells the source when each has
+// finished, failed or lost a message. It keeps everything in memory, and uses no timeouts, so slow
+// work is never mistaken for lost work.
 import ./family { Family, is_all_finished, is_finished }
 import ./protocol { Attempt, Descendant, Letter, MessageId, Report }
 import ./roster { Roster }
@@ -97,6 +97,8 @@ pub fn Tracker.on_report(edit self, report: Report, roster: Roster) -> List<Lett
     }
   }
 
+  claim every letter in result { letter is not :failed(_) }
+
   // An attempt gets one verdict.
   claim if (old @decided).has(report.attempt) { result.is_empty() }
   claim if result.has(:complete(report.attempt)) or asks_for_replay(result, report.attempt) {
@@ -131,7 +133,7 @@ pub fn Tracker.on_death(edit self, roster: Roster) -> List<Letter> {
     if letter is :replay(lost) { (old self).is_open(lost) and roster.is_dead(lost.id.holder) }
   }
 
-  claim every letter in result { letter is not :complete(_) }
+  claim every letter in result { letter is not :complete(_) | :failed(_) }
 
   // A family that's replayed is closed, and all the others are kept as they were.
   claim every attempt: Attempt {
@@ -189,6 +191,19 @@ pub fn Tracker.on_missing(edit self, message: Descendant) -> List<Letter> {
   if not family.open.has(message.id) { return [] }
   @decide(message.attempt)
   [:replay(message)]
+}
+
+// This doesn't wait for the report that names the message as a child, which may come later.
+pub fn Tracker.on_failure(edit self, message: Descendant) -> List<Letter> {
+  // An attempt gets one verdict, so it's never completed after this.
+  claim result == if (old @decided).has(message.attempt) { [] } else { [Letter.failed(message)] }
+  claim @decided.has(message.attempt)
+  claim every other: Attempt { other == message.attempt or @is_unchanged(old self, other) }
+  claim @asks_once(old self, result)
+
+  if @decided.has(message.attempt) { return [] }
+  @decide(message.attempt)
+  [:failed(message)]
 }
 
 // Closes each attempt that these letters ask to replay, and remembers their inquiries.

@@ -87,3 +87,19 @@ test "a family that a death doesn't touch keeps its reports, and still completes
   expect tracker.on_death(after_death_of(1)) == []
   expect tracker.tell(attempt(0), id(1, holder: worker(0))) == [:complete(attempt(0))]
 }
+
+test "a failure gives one verdict, even if it's repeated or overtakes its parent's report" {
+  bad = Descendant { attempt: attempt(0), id: id(1, holder: worker(1)) }
+  var tracker = Tracker.new()
+  expect tracker.on_failure(bad) == [:failed(bad)]
+  expect tracker.tell(attempt(0), root, [bad.id]) == []
+  expect tracker.on_failure(bad) == []
+  expect tracker.on_death(after_death_of(1)) == []
+}
+
+test "a failure in an attempt that has lost a message gives no second verdict" {
+  var tracker = Tracker.new()
+  expect tracker.tell(attempt(0), root, [id(1), id(2, holder: worker(1))]) == []
+  expect tracker.on_death(after_death_of(1)).size == 1
+  expect tracker.on_failure(Descendant { attempt: attempt(0), id: id(1) }) == []
+}

@@ -12,6 +12,7 @@ table verb(outcome: Outcome) -> Str {
   :already_joined  => "found its join already rebuilt"
   :written         => "written"
   :already_written => "skipped as a repeat"
+  :failed          => "FAILED"
 }
 
 pub fn draw<E>(genealogy: Genealogy, pipeline: Pipeline, print: fn(Str) fails E) {
@@ -30,6 +31,7 @@ fn heading(record: AttemptRecord) -> Text {
   ending = match record.ending {
     some(:acknowledged(tick)) => "acknowledged at tick {tick}"
     some(:replayed(tick, _)) => "given up at tick {tick}"
+    some(:failed(tick, :message(_))) => "failed at tick {tick}"
     none => "NOT ACKNOWLEDGED"
   }
 

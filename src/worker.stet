@@ -53,6 +53,13 @@ pub fn Worker.on_message(edit self, take message: Message) {
   if @inbox.accept(message.id) { @queue.push_back(message) }
 }
 
+spec fn is_rejected(message: Message, pipeline: Pipeline) -> Bool {
+  message.payload.target is :stage(index)
+    and pipeline.stages.get(index) is some(stage)
+    and stage.operation is :check(rule)
+    and rule.rejects(message)
+}
+
 // Processes the message that has been queued the longest, if there is one.
 pub fn Worker.work(edit self, pipeline: Pipeline, roster: Roster) -> Progress? {
   // The message that leaves the queue is either finished by the step, or said to be waiting.
@@ -65,12 +72,24 @@ pub fn Worker.work(edit self, pipeline: Pipeline, roster: Roster) -> Progress? {
   // The others keep their places.
   claim result is none or identical(@queue.stand_in(), (old @queue).stand_in()[1..])
 
+  // A message fails exactly if its stage rejects it, and then it has no children.
+  claim if result is some(progress) {
+    (progress is :stepped(step) and step.outcome == :failed) == is_rejected(old @queue[0], pipeline)
+  }
+
+  claim if result is some(:stepped(step)) and step.outcome == :failed { step.created.size == 0 }
+
   message = try @queue.pop_front()
   :stage(index) = message.payload.target else panic("only the sink is sent outputs")
   stage = pipeline.stages[index]
   match stage.operation {
     :transform(transform) => {
       children = stage.children(message.payload.piece, transform.apply(message.payload.text))
+      :stepped(Step.new(:transformed, [message], children, edit @dispatcher, pipeline, roster))
+    }
+    :check(rule) if rule.rejects(message) => :stepped(Step.childless(:failed, message))
+    :check(_) => {
+      children = stage.children(message.payload.piece, [message.payload.text])
       :stepped(Step.new(:transformed, [message], children, edit @dispatcher, pipeline, roster))
     }
     :join(rule) => match @joiner.offer(message, index, rule) {

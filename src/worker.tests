@@ -1,4 +1,5 @@
-import ./protocol { Letter, Report }
+import ./pipeline { FailRule }
+import ./protocol { Descendant, Letter, Report }
 import ./samples { attempt, chain, id, message, worker }
 
 test "a split reports its message and all the children in one report, even if it came twice" {
@@ -27,4 +28,17 @@ test "a message that's filtered out is reported to each of its families, with no
     finished: id(1),
     created: [],
   }))
+}
+
+test "a failed message has no children, and each of its families hears of it once" {
+  var node = Worker.new(worker(0))
+  node.on_message(Message {
+    ..message(1, "bad", input: 0),
+    families: Set.of([attempt(0), attempt(1)]),
+  })
+
+  pipeline = chain([:check(FailRule { text: "bad" })])
+  some(:stepped(step)) = node.work(pipeline, Roster.new()) else panic("a message is queued")
+  expect step.letters()
+    == [0, 1].map(input => Letter.failure(Descendant { attempt: attempt(input), id: id(1) }))
 }
