@@ -74,7 +74,7 @@ pub fn check_rules(scenario: Scenario, run: Run, wire: Wire) {
       // Rule 3.
       :replayed(attempt, cause) => expect audit.is_justified(attempt, cause, ever_finished, wire)
       :died(life) => expect audit.dead.add(life)
-      :failed(_, _) | :set_aside(_, _) | :restarted(_) => {}
+      :failed(_, _) | :retried(_, _) | :set_aside(_, _) | :restarted(_) => {}
     }
   }
 

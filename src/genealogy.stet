@@ -57,7 +57,7 @@ pub fn Genealogy.of(history: [Entry]) -> Genealogy {
       :replayed(attempt, cause) => genealogy.end(attempt, :replayed(entry.tick, cause))
       :failed(attempt, failure) => genealogy.end(attempt, :failed(entry.tick, failure))
       :set_aside(attempt, _) => genealogy.set_aside.add(attempt.input)
-      :died(_) | :restarted(_) => {}
+      :retried(_, _) | :died(_) | :restarted(_) => {}
     }
   }
 

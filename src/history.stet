@@ -16,6 +16,7 @@ pub type Event =
   | acknowledged(Attempt)
   | replayed(Attempt, Cause)
   | failed(Attempt, Failure)
+  | retried(Attempt, Failure)  // The wait after that failure is over.
   | set_aside(Attempt, Failure)
   | died(Life)
   | restarted(Life)

@@ -35,7 +35,7 @@ pub fn check_outputs(scenario: Scenario, run: Run) {
       // Every output of an input has been written by the time that it's acknowledged.
       :acknowledged(attempt) => expect ledger.outstanding(attempt.input) == []
       :died(life) => dead.add(life)
-      :replayed(_, _) | :failed(_, _) | :set_aside(_, _) | :restarted(_) => {}
+      :replayed(_, _) | :failed(_, _) | :retried(_, _) | :set_aside(_, _) | :restarted(_) => {}
     }
   }
 

@@ -171,3 +171,120 @@ test "a bad option gives exit code 2" with scenarios {
     expect result.exit_code == 2 and result.stdout == ""
   })
 }
+
+test "a flaky stage is retried after waits that double" with scenarios {
+  input = """
+    workers 1
+    trackers 1
+    delay 1..1
+    backoff 10
+    stage call fail x first 2
+    input x
+    """
+  stdout = """
+    Input 1
+      attempt 1, from tick 0 on tracker 1: failed at tick 4
+      └─ #1 call "x" on worker 1: FAILED at tick 2
+      attempt 2, from tick 14 on tracker 1: failed at tick 18
+      └─ #2 call "x" on worker 1: FAILED at tick 16
+      attempt 3, from tick 38 on tracker 1: acknowledged at tick 43
+      └─ #3 call "x" on worker 1: finished at tick 40
+         └─ #4 output "x": written at tick 41
+
+    Deaths and replays
+      tick 14: input 1 replayed, as #1 failed at call
+      tick 38: input 1 replayed, as #2 failed at call
+
+    Final outputs
+      "x"
+
+    1 of 1 input acknowledged, 2 replays, 1 output
+    28 packets sent, 0 dropped, 0 repeated
+
+    """
+  with_tool(() => { expect run_command("", input) == CommandResult { stdout } })
+}
+
+test "a joined message's failure retries both of its inputs" with scenarios {
+  input = """
+    workers 1
+    trackers 1
+    delay 1..1
+    spacing 3
+    stage pair join 2
+    stage call fail + first 1
+    input a
+    input b
+    """
+  stdout = """
+    Input 1
+      attempt 1, from tick 0 on tracker 1: failed at tick 9
+      └─ #1 pair "a" on worker 1: joined at tick 5
+         └─ #3 call "a+b" on worker 1 (shared with input 2): FAILED at tick 7
+      attempt 2, from tick 9 on tracker 1: acknowledged at tick 16
+      └─ #4 pair "a" on worker 1: had its join rebuilt at tick 11
+         └─ #6 call "a+b" on worker 1: finished at tick 13
+            └─ #8 output "a+b": written at tick 14
+
+    Input 2
+      attempt 1, from tick 3 on tracker 1: failed at tick 9
+      └─ #2 pair "b" on worker 1: joined at tick 5
+         └─ #3 call "a+b" on worker 1 (shared with input 1): FAILED at tick 7
+      attempt 2, from tick 9 on tracker 1: acknowledged at tick 17
+      └─ #5 pair "b" on worker 1: had its join rebuilt at tick 12
+         └─ #7 call "a+b" on worker 1: finished at tick 14
+            └─ #9 output "a+b": skipped as a repeat at tick 15
+
+    Deaths and replays
+      tick 9: input 1 replayed, as #3 failed at call
+      tick 9: input 2 replayed, as #3 failed at call
+
+    Final outputs
+      "a+b"
+
+    2 of 2 inputs acknowledged, 2 replays, 1 output
+    54 packets sent, 0 dropped, 0 repeated
+
+    """
+  with_tool(() => { expect run_command("", input) == CommandResult { stdout } })
+}
+
+test "a death uses up no retry, and doesn't shorten a wait" with scenarios {
+  input = """
+    workers 1
+    trackers 1
+    delay 1..1
+    retries 1
+    backoff 20
+    stage call fail x first 2
+    input x
+    kill worker 1 at 1
+    kill tracker 1 at 15
+    """
+  stdout = """
+    Input 1
+      attempt 1, from tick 0 on tracker 1: given up at tick 8
+      └─ #1 call "x" on worker 1: LOST
+      attempt 2, from tick 8 on tracker 1: failed at tick 12
+      └─ #2 call "x" on worker 1: FAILED at tick 10
+      attempt 3, from tick 32 on tracker 1: acknowledged at tick 37
+      └─ #3 call "x" on worker 1: finished at tick 34
+         └─ #4 output "x": written at tick 35
+
+    Deaths and replays
+      tick 1: worker 1 died
+      tick 3: worker 1 restarted
+      tick 8: input 1 replayed, as #1 was lost with worker 1
+      tick 15: tracker 1 died
+      tick 17: tracker 1 restarted
+      tick 32: input 1 replayed, as #2 failed at call
+
+    Final outputs
+      "x"
+
+    1 of 1 input acknowledged, 2 replays, 1 output
+    38 packets sent, 0 dropped, 0 repeated
+
+    """
+  with_tool(() => { expect run_command("", input) == CommandResult { stdout } })
+}

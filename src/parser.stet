@@ -7,6 +7,7 @@ import ./pipeline {
   default_trackers, default_workers,
 }
 import ./protocol { Target }
+import ./retry { RetryCount, RetryPolicy }
 import ./scenario { Kill, Scenario, default_spacing }
 
 // `line` is none if the fault is in the file as a whole.
@@ -25,6 +26,7 @@ type Draft {
   trackers: NodeCount = default_trackers,
   spacing: Ticks = default_spacing,
   network: Network = Network {},
+  policy: RetryPolicy = RetryPolicy {},
   stages: Map<Text, StageLine> = Map(),
   inputs: List<Text> = [],
   kills: List<KillLine> = [],
@@ -61,6 +63,8 @@ fn Draft.set(edit self, name: Str, value: Str) {
     "delay" => @network.delay = read_delay(value)
     "loss" => @network.loss = read_percent(value)
     "repeat" => @network.repeat = read_percent(value)
+    "retries" => @policy.retries = read_retries(value)
+    "backoff" => @policy.backoff = read_ticks(value)
     else => fail Mistake { message: "there's no instruction called '{name}'" }
   }
 
@@ -86,7 +90,7 @@ fn Draft.add_stage(edit self, words: [Text], line: Int) {
 fn Draft.finish(self) -> Scenario {
   stages = Stages.of(List.filled_by(@stages.size, index => @stage_at(index)))
     else fail Invalid { line: none, message: "there has to be at least one stage" }
-  pipeline = Pipeline { stages, workers: @workers, trackers: @trackers }
+  pipeline = Pipeline { stages, workers: @workers, trackers: @trackers, policy: @policy }
   nodes = Set.of(pipeline.nodes())
   if @kills.first_where(written => not nodes.has(written.kill.node)) is some(written) {
     fail Invalid { line: written.line, message: "there's no {written.kill.node}" }
@@ -180,6 +184,10 @@ fn read_node_count(text: Str) -> NodeCount {
 
 fn read_attempt_count(text: Str) -> AttemptCount {
   AttemptCount.of(read_number(text)) else fail expected("at least 1 attempt")
+}
+
+fn read_retries(text: Str) -> RetryCount {
+  RetryCount.of(read_number(text)) else fail expected("0 to 1000 retries")
 }
 
 fn read_ticks(text: Str) -> Ticks {

@@ -9,6 +9,8 @@ test "a scenario with every instruction" {
     delay 2..9
     loss 10%
     repeat 20
+    retries 1000
+    backoff 6
 
     stage items split ", " -> pack output
     stage arrows split "->"
@@ -25,8 +27,9 @@ test "a scenario with every instruction" {
       next: [:output],
     },
   ]
+  policy = RetryPolicy { retries: 1000, backoff: 6 }
   expect parse(text) == Scenario {
-    pipeline: Pipeline { stages, workers: 4, trackers: 1 },
+    pipeline: Pipeline { stages, workers: 4, trackers: 1, policy },
     inputs: ["it's #1,  really", ""],
     spacing: 7,
     network: Network { delay: Delay { shortest: 2, longest: 9 }, loss: 10, repeat: 20 },
@@ -83,6 +86,9 @@ test complaint {
   "loss 100%"                => "expected 0% to 99%"
   "delay 5..1"               => "expected the shorter delay first"
   "delay -1"                 => "expected 0 to 1000000000 ticks"
+  "retries 1001"             => "expected 0 to 1000 retries"
+  "retries -1"               => "expected 0 to 1000 retries"
+  "backoff 1000000001"       => "expected 0 to 1000000000 ticks"
   "stage s"                  => "expected stage NAME OPERATION"
   "stage first upper"        => "the name 'first' is taken"
   "stage output upper"       => "the name 'output' is taken"
@@ -99,6 +105,11 @@ test complaint {
   "stage s upper -> nowhere" => "no later stage is called 'nowhere'"
   "kill worker 4 at 1"       => "there's no worker 4"
   "kill sink 1 at 1"         => "expected 'kill worker N at TICK' or 'kill tracker N at TICK'"
+}
+
+test "a retry setting may be given only once" {
+  name = each("retries", "backoff")
+  expect parse("{name} 1\n{name} 1") fails Invalid { line: some(2), .. }
 }
 
 test "a pipeline needs a stage" { expect parse("input a") fails Invalid { line: none, .. } }

@@ -2,6 +2,7 @@
 import unicode
 import ./joiner { JoinRule }
 import ./protocol { Message, Node, Payload, Piece, Target }
+import ./retry { RetryPolicy }
 
 pub type NodeCount = Int where 1 <= it <= 10_000
 pub type Separator = Text where not it.is_empty()
@@ -14,6 +15,7 @@ pub data Pipeline {
   stages: Stages,
   workers: NodeCount = default_workers,
   trackers: NodeCount = default_trackers,
+  policy: RetryPolicy = RetryPolicy {},
 }
 
 pub type Stages = List<Stage> where not it.is_empty()

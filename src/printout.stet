@@ -17,8 +17,9 @@ pub fn write<E>(run: Run, genealogy: Genealogy, pipeline: Pipeline, print: fn(St
   write_list("Final outputs", run.outputs.map(output => json.quote(output.text)), print)
 
   inputs = genealogy.attempts_by_input.size.with_noun("input", "inputs")
-  replays =
-    run.history.count(entry => entry.event is :replayed(_, _)).with_noun("replay", "replays")
+  replays = run.history
+    .count(entry => entry.event is :replayed(_, _) | :retried(_, _))
+    .with_noun("replay", "replays")
   outputs = run.outputs.size.with_noun("output", "outputs")
   acknowledged = genealogy.acknowledged_count().with_commas()
   set_aside = genealogy.set_aside.size
@@ -60,6 +61,8 @@ fn incident(entry: Entry, genealogy: Genealogy, pipeline: Pipeline) -> Text? {
     :restarted(life) => "{life.node} restarted"
     :replayed(failed, cause) =>
       "input {failed.input + 1} replayed, as {reason(failed, cause, entry.tick, genealogy)}"
+    :retried(failed, failure) =>
+      "input {failed.input + 1} replayed, as {failure_reason(failure, genealogy, pipeline)}"
     :set_aside(failed, failure) =>
       "input {failed.input + 1} set aside, as {failure_reason(failure, genealogy, pipeline)}"
     :started(_) | :stepped(_) | :held(_) | :acknowledged(_) | :failed(_, _) => return none

@@ -6,13 +6,13 @@ import ./pipeline { Pipeline }
 import ./protocol { Attempt, Letter, Life }
 import ./roster { Roster }
 import ./sink { Sink }
-import ./source { Source, Start }
+import ./source { Decision, Source, Start }
 import ./step { Step }
 import ./tracker { Tracker }
 import ./worker { Progress, Worker }
 
 pub type Role = source(Source) | sink(Sink) | worker(Worker) | tracker(Tracker)
-pub type Alarm = input(Text) | work | deadline(Deadline)
+pub type Alarm = input(Text) | retry(Attempt, Failure) | work | deadline(Deadline)
 pub type Action = send(Letter) | set_alarm(ticks: Int, Alarm) | note(Event)
 
 // A worker processes one message in each tick.
@@ -48,7 +48,17 @@ pub fn Role.on_letter(
         []
       }
       :replay(lost) => replay(edit source, lost.attempt, :lost(lost.id), pipeline, roster)
-      :failed(message) => fail_attempt(edit source, message.attempt, :message(message.id))
+      :failed(message) => {
+        decision = source.on_failure(message.attempt, pipeline.policy) else return []
+        follow_failure(
+          edit source,
+          message.attempt,
+          :message(message.id),
+          decision,
+          pipeline,
+          roster,
+        )
+      }
       :restarted(_) => source.untracked(roster)
         .flat_map(attempt => replay(edit source, attempt, :tracker_died, pipeline, roster))
       else => misdelivered()
@@ -85,6 +95,10 @@ pub fn Role.on_alarm(edit self, alarm: Alarm, pipeline: Pipeline, roster: Roster
       :source(source) = edit self else misdelivered()
       launch(source.admit(text, pipeline, roster))
     }
+    :retry(failed, failure) => {
+      :source(source) = edit self else misdelivered()
+      retry(edit source, failed, failure, pipeline, roster)
+    }
     :work => {
       :worker(worker) = edit self else misdelivered()
       progress = worker.work(pipeline, roster) else panic("this alarm is set for a queued message")
@@ -110,9 +124,32 @@ fn replay(
   [Action.note(:replayed(failed, cause))] + launch(start)
 }
 
-fn fail_attempt(edit source: Source, attempt: Attempt, failure: Failure) -> List<Action> {
-  if not source.on_failure(attempt) { return [] }
-  [:note(:failed(attempt, failure)), :note(:set_aside(attempt, failure))]
+// Acts on what the source decided about a failed attempt.
+fn follow_failure(
+  edit source: Source,
+  failed: Attempt,
+  failure: Failure,
+  decision: Decision,
+  pipeline: Pipeline,
+  roster: Roster,
+) -> List<Action> {
+  next: List<Action> = match decision {
+    :set_aside => [:note(:set_aside(failed, failure))]
+    :retry_after(0) => retry(edit source, failed, failure, pipeline, roster)
+    :retry_after(ticks) => [:set_alarm(ticks, :retry(failed, failure))]
+  }
+
+  [Action.note(:failed(failed, failure))] + next
+}
+
+fn retry(
+  edit source: Source,
+  failed: Attempt,
+  failure: Failure,
+  pipeline: Pipeline,
+  roster: Roster,
+) -> List<Action> {
+  [Action.note(:retried(failed, failure))] + launch(source.retry(failed, pipeline, roster))
 }
 
 fn launch(start: Start) -> List<Action> {

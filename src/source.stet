@@ -1,14 +1,16 @@
-// The source keeps each input until it's acknowledged, and starts a new attempt when a tracker
-// asks. It stands for a durable queue, so it never dies.
+// The source keeps each input until it's acknowledged or set aside, and starts a new attempt when
+// one is lost or fails. It stands for a durable queue, so it never dies.
 import ./dispatcher { Dispatcher }
+import ./network { Ticks }
 import ./pipeline { Pipeline }
 import ./protocol { Attempt, Letter, Message, Payload, Piece, Report, root, source_life }
+import ./retry { RetryPolicy }
 import ./roster { Roster }
 
-pub type State = running | acknowledged | set_aside
+pub type State = running | backing_off | acknowledged | set_aside
 
-// `attempt` is the latest one.
-pub data Input { text: Text, attempt: Attempt, state: State = :running }
+// `attempt` is the latest one, and `failures` leaves out those that were given up for a death.
+pub data Input { text: Text, attempt: Attempt, state: State = :running, failures: Size = 0 }
 
 pub type Source { pub readonly inputs: List<Input> = [], dispatcher: Dispatcher }
   claim every index, input in @inputs { input.attempt.input == index }
@@ -81,36 +83,82 @@ pub fn Source.on_complete(edit self, attempt: Attempt) -> Bool {
   true
 }
 
-// Returns whether this set the input aside.
-pub fn Source.on_failure(edit self, attempt: Attempt) -> Bool {
-  if not @is_pending(attempt) { return false }
-  @inputs[attempt.input].state = :set_aside
-  true
+pub type Decision = retry_after(Ticks) | set_aside
+
+// Returns what's to become of the input, or none if the attempt had ended already.
+pub fn Source.on_failure(edit self, attempt: Attempt, policy: RetryPolicy) -> Decision? {
+  claim (result is not none) == (old self).is_pending(attempt)
+  claim @has_failed(old self, attempt, policy, result)
+
+  if not @is_pending(attempt) { return none }
+  edit input = @inputs[attempt.input]
+  wait = policy.wait(input.failures)
+  input.failures += 1
+  input.state = if wait is none { :set_aside } else { :backing_off }
+  if wait is some(ticks) { :retry_after(ticks) } else { :set_aside }
 }
 
-pub fn Source.replay(edit self, failed: Attempt, pipeline: Pipeline, roster: Roster) -> Start? {
-  claim (result is not none) == (old self).is_pending(failed)
-  claim if result is some(start) {
-    start.begins(@inputs[failed.input]) and not roster.is_dead(start.attempt.tracker)
-  }
-
-  claim @inputs.size == old @inputs.size
-
-  // Only the input that was asked for is replayed, under a higher number, and never once its
-  // attempt has ended.
-  claim every index, was in old @inputs {
-    now = @inputs[index]
-    if was.attempt == failed and was.state == :running {
-      now.attempt.number == failed.number + 1 and now.text == was.text and now.state == :running
+// A decision counts one failure against one input, and sets it aside just if that's one too many.
+spec fn Source.has_failed(
+  self,
+  before: Source,
+  attempt: Attempt,
+  policy: RetryPolicy,
+  decision: Decision?,
+) -> Bool {
+  @inputs.size == before.inputs.size and every index, was in before.inputs {
+    input = @inputs[index]
+    if was.attempt == attempt and decision is some(decided) {
+      input.attempt == attempt
+        and input.text == was.text
+        and input.failures == was.failures + 1
+        and match decided {
+          :set_aside => input.state == :set_aside and input.failures > policy.retries
+          :retry_after(ticks) => input.state == :backing_off
+            and input.failures <= policy.retries
+            and policy.wait(was.failures) == ticks
+        }
     } else {
-      now == was
+      input == was
     }
   }
+}
 
-  if not @is_pending(failed) { return none }
-  tracker = roster.latest(failed.tracker.node)
-  @inputs[failed.input].attempt = Attempt { ..failed, number: failed.number + 1, tracker }
-  @start(failed.input, pipeline, roster)
+// Starts the next attempt at once, since a death spoiled this one.
+pub fn Source.replay(edit self, lost: Attempt, pipeline: Pipeline, roster: Roster) -> Start? {
+  claim (result is not none) == (old self).is_pending(lost)
+  claim if result is some(start) {
+    @has_followed(old self, lost, start) and not roster.is_dead(start.attempt.tracker)
+  } else {
+    @inputs == old @inputs
+  }
+
+  if not @is_pending(lost) { return none }
+  @start_next(lost, pipeline, roster)
+}
+
+// Starts the next attempt, once the wait after this one's failure is over.
+pub fn Source.retry(edit self, failed: Attempt, pipeline: Pipeline, roster: Roster) -> Start {
+  require @inputs.get(failed.input) is some(input)
+    and input.attempt == failed
+    and input.state == :backing_off
+  claim @has_followed(old self, failed, result) and not roster.is_dead(result.attempt.tracker)
+
+  @start_next(failed, pipeline, roster)
+}
+
+// Only this attempt's input is replayed, under the next number, and that counts no failure.
+spec fn Source.has_followed(self, before: Source, ended: Attempt, start: Start) -> Bool {
+  @inputs.size == before.inputs.size and every index, was in before.inputs {
+    input = @inputs[index]
+    if index == ended.input {
+      start.begins(input)
+        and input.attempt.number == ended.number + 1
+        and input == Input { ..was, attempt: input.attempt, state: :running }
+    } else {
+      input == was
+    }
+  }
 }
 
 // A tracker that restarts has forgotten its families, so its announcement asks for all of these.
@@ -122,6 +170,15 @@ pub fn Source.untracked(self, roster: Roster) -> List<Attempt> {
   @inputs
     .filter(input => input.state == :running and roster.is_dead(input.attempt.tracker))
     .map(input => input.attempt)
+}
+
+fn Source.start_next(edit self, ended: Attempt, pipeline: Pipeline, roster: Roster) -> Start {
+  proved require @inputs.get(ended.input) is some(input) and input.state is :running | :backing_off
+
+  tracker = roster.latest(ended.tracker.node)
+  @inputs[ended.input].attempt = Attempt { ..ended, number: ended.number + 1, tracker }
+  @inputs[ended.input].state = :running
+  @start(ended.input, pipeline, roster)
 }
 
 fn Source.start(edit self, index: Size, pipeline: Pipeline, roster: Roster) -> Start {

@@ -34,3 +34,25 @@ test "a tracker's death replays just its own inputs that are still pending" {
   expect source.replay(attempts[2], words(), roster)?.attempt.tracker == restarted
   expect source.untracked(roster) == []
 }
+
+test "only a failure uses up a retry, and no news ends a wait or revives an input" {
+  policy = RetryPolicy { retries: 1, backoff: 7 }
+  var source = Source.new(), roster = Roster.new()
+  first = source.admit("a", words(), roster).attempt
+  second = source.replay(first, words(), roster)?.attempt else panic("it's pending")
+  expect source.on_failure(first, policy) is none
+  expect source.on_failure(second, policy) == :retry_after(7)
+  source.expect_ended(second, policy, edit roster)
+
+  third = source.retry(second, words(), roster).attempt
+  expect third.number == 3 and not roster.is_dead(third.tracker)
+  expect source.on_failure(third, policy) == :set_aside
+  source.expect_ended(third, policy, edit roster)
+}
+
+// Neither a verdict nor its tracker's death does anything to this attempt now.
+fn Source.expect_ended(edit self, attempt: Attempt, policy: RetryPolicy, edit roster: Roster) {
+  roster.learn(Life { ..attempt.tracker, number: attempt.tracker.number + 1 })
+  expect @untracked(roster) == [] and @replay(attempt, words(), roster) is none
+  expect @on_failure(attempt, policy) is none and not @on_complete(attempt)
+}
