@@ -1,6 +1,7 @@
 // Sorts a run's history by input and by message, so that the family trees can be drawn.
-import ./history { Cause, Entry, Failure }
+import ./history { Cause, Entry }
 import ./protocol { Attempt, Life, Message, MessageId }
+import ./source { Failure }
 import ./step { Step }
 
 pub type Fate = finished(tick: Int, read Step) | waiting | lost

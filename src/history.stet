@@ -1,13 +1,10 @@
 // What happened in a run, as an observer of every node saw it. No node reads this.
 import ./protocol { Attempt, Life, MessageId }
-import ./source { Start }
+import ./source { Failure, Start }
 import ./step { Step }
 
 // Why an attempt was given up.
 pub type Cause = lost(MessageId) | tracker_died
-
-// Why an attempt failed.
-pub type Failure = message(MessageId)
 
 pub type Event =
   | started(Start)

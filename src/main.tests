@@ -162,6 +162,8 @@ test "a scenario that can't be read gives exit code 2" with scenarios {
     expect run_command("absent") == refusal("\"absent\": no such file or folder")
     expect run_command("", input: "") == refusal("there has to be at least one stage")
     expect run_command("", input: "\nloss 100%") == refusal("line 2: expected 0% to 99%")
+    expect run_command("", input: "stage call fail x\nretries 1\ntimeout 0\ninput x\n")
+      == refusal("line 3: expected 1 to 1000000000 ticks")
   })
 }
 

@@ -7,7 +7,7 @@ import ./pipeline {
   default_trackers, default_workers,
 }
 import ./protocol { Target }
-import ./retry { RetryCount, RetryPolicy }
+import ./retry { RetryCount, RetryPolicy, TimeLimit }
 import ./scenario { Kill, Scenario, default_spacing }
 
 // `line` is none if the fault is in the file as a whole.
@@ -63,6 +63,7 @@ fn Draft.set(edit self, name: Str, value: Str) {
     "delay" => @network.delay = read_delay(value)
     "loss" => @network.loss = read_percent(value)
     "repeat" => @network.repeat = read_percent(value)
+    "timeout" => @policy.timeout = read_time_limit(value)
     "retries" => @policy.retries = read_retries(value)
     "backoff" => @policy.backoff = read_ticks(value)
     else => fail Mistake { message: "there's no instruction called '{name}'" }
@@ -188,6 +189,10 @@ fn read_attempt_count(text: Str) -> AttemptCount {
 
 fn read_retries(text: Str) -> RetryCount {
   RetryCount.of(read_number(text)) else fail expected("0 to 1000 retries")
+}
+
+fn read_time_limit(text: Str) -> TimeLimit {
+  TimeLimit.of(read_number(text)) else fail expected("1 to 1000000000 ticks")
 }
 
 fn read_ticks(text: Str) -> Ticks {

@@ -11,6 +11,7 @@ test "a scenario with every instruction" {
     repeat 20
     retries 1000
     backoff 6
+    timeout 1
 
     stage items split ", " -> pack output
     stage arrows split "->"
@@ -27,7 +28,7 @@ test "a scenario with every instruction" {
       next: [:output],
     },
   ]
-  policy = RetryPolicy { retries: 1000, backoff: 6 }
+  policy = RetryPolicy { retries: 1000, backoff: 6, timeout: 1 }
   expect parse(text) == Scenario {
     pipeline: Pipeline { stages, workers: 4, trackers: 1, policy },
     inputs: ["it's #1,  really", ""],
@@ -86,6 +87,8 @@ test complaint {
   "loss 100%"                => "expected 0% to 99%"
   "delay 5..1"               => "expected the shorter delay first"
   "delay -1"                 => "expected 0 to 1000000000 ticks"
+  "timeout 0"                => "expected 1 to 1000000000 ticks"
+  "timeout 1000000001"       => "expected 1 to 1000000000 ticks"
   "retries 1001"             => "expected 0 to 1000 retries"
   "retries -1"               => "expected 0 to 1000 retries"
   "backoff 1000000001"       => "expected 0 to 1000000000 ticks"
@@ -108,7 +111,7 @@ test complaint {
 }
 
 test "a retry setting may be given only once" {
-  name = each("retries", "backoff")
+  name = each("timeout", "retries", "backoff")
   expect parse("{name} 1\n{name} 1") fails Invalid { line: some(2), .. }
 }
 

@@ -1,10 +1,11 @@
 // All that the command prints about a run.
 import json
 import ./genealogy { Genealogy }
-import ./history { Cause, Entry, Failure }
+import ./history { Cause, Entry }
 import ./pipeline { Pipeline }
 import ./protocol { Attempt }
 import ./simulation { Run }
+import ./source { Failure }
 import ./trees
 
 pub fn write<E>(run: Run, genealogy: Genealogy, pipeline: Pipeline, print: fn(Str) fails E) {
@@ -84,7 +85,7 @@ fn reason(failed: Attempt, cause: Cause, now: Int, genealogy: Genealogy) -> Text
 }
 
 fn failure_reason(failure: Failure, genealogy: Genealogy, pipeline: Pipeline) -> Text {
-  :message(id) = failure
+  :message(id) = failure else return "it timed out"
   :stage(index) = genealogy.member(id).message.payload.target else panic("only a stage can fail")
   "#{genealogy.number(id)} failed at {pipeline.stages[index].name}"
 }

@@ -42,7 +42,7 @@ fn Process.announce(edit self, audience: [Node]) -> List<Effect> {
   @perform(notices)
 }
 
-pub fn Process.on_packet(edit self, packet: Packet, pipeline: Pipeline) -> List<Effect> {
+pub fn Process.on_packet(edit self, packet: Packet, pipeline: Pipeline, now: Int) -> List<Effect> {
   match packet.content {
     :receipt => {
       @link.on_receipt(packet.serial)
@@ -50,17 +50,17 @@ pub fn Process.on_packet(edit self, packet: Packet, pipeline: Pipeline) -> List<
     }
     :letter(letter) => {
       if letter is :restarted(notice) { @roster.learn(notice.started) }
-      actions = @role.on_letter(letter, pipeline, @roster)
+      actions = @role.on_letter(letter, pipeline, @roster, now)
       [Effect.transmit(packet.receipt())] + @perform(actions)
     }
   }
 }
 
-pub fn Process.on_timer(edit self, timer: Timer, pipeline: Pipeline) -> List<Effect> {
+pub fn Process.on_timer(edit self, timer: Timer, pipeline: Pipeline, now: Int) -> List<Effect> {
   match timer {
     :resend(serial) => @transmit(@link.on_timeout(serial, @roster) else return [])
     :tell_trackers => @announce(pipeline.nodes().filter(node => node is :tracker(_)))
-    :alarm(alarm) => @perform(@role.on_alarm(alarm, pipeline, @roster))
+    :alarm(alarm) => @perform(@role.on_alarm(alarm, pipeline, @roster, now))
   }
 }
 

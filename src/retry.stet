@@ -1,11 +1,21 @@
-// How often an input is tried again when its attempts fail, and how soon.
+// How long an attempt may take, how often a failed input is tried again, and how soon.
 import ./network { Ticks }
 
 pub type RetryCount = Int where 0 <= it <= 1000
+pub type TimeLimit = Int where 1 <= it <= 1_000_000_000
 
 const longest_wait = 1_000_000_000
 
-pub data RetryPolicy { retries: RetryCount = 2, backoff: Ticks = 0 }
+pub data RetryPolicy { retries: RetryCount = 2, backoff: Ticks = 0, timeout: TimeLimit? = none }
+
+pub fn RetryPolicy.deadline(self, start: Int) -> Int? {
+  claim match @timeout {
+    some(ticks) => result is some(tick) and tick - start == ticks
+    none => result is none
+  }
+
+  start + try @timeout
+}
 
 spec fn doubled(ticks: Int, times: Int) -> Int {
   if times <= 0 { ticks } else { 2 * doubled(ticks, times - 1) }

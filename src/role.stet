@@ -1,18 +1,25 @@
 // What each kind of node does about each letter and alarm. It answers with actions, and knows
 // nothing of packets or of the simulation.
-import ./history { Cause, Event, Failure }
+import ./history { Cause, Event }
 import ./joiner { Deadline }
 import ./pipeline { Pipeline }
 import ./protocol { Attempt, Letter, Life }
 import ./roster { Roster }
 import ./sink { Sink }
-import ./source { Decision, Source, Start }
+import ./source { Failure, Source, Start }
 import ./step { Step }
 import ./tracker { Tracker }
 import ./worker { Progress, Worker }
 
 pub type Role = source(Source) | sink(Sink) | worker(Worker) | tracker(Tracker)
-pub type Alarm = input(Text) | retry(Attempt, Failure) | work | deadline(Deadline)
+
+pub type Alarm =
+  | input(Text)
+  | timeout(Attempt)
+  | retry(Attempt, Failure)
+  | work
+  | deadline(Deadline)
+
 pub type Action = send(Letter) | set_alarm(ticks: Int, Alarm) | note(Event)
 
 // A worker processes one message in each tick.
@@ -39,28 +46,20 @@ pub fn Role.on_letter(
   letter: Letter,
   pipeline: Pipeline,
   roster: Roster,
+  now: Int,
 ) -> List<Action> {
   match edit self {
     :source(source) => match letter {
-      :complete(attempt) => if source.on_complete(attempt) {
+      :complete(attempt) => if source.on_complete(attempt, now) {
         [:note(:acknowledged(attempt))]
       } else {
         []
       }
-      :replay(lost) => replay(edit source, lost.attempt, :lost(lost.id), pipeline, roster)
-      :failed(message) => {
-        decision = source.on_failure(message.attempt, pipeline.policy) else return []
-        follow_failure(
-          edit source,
-          message.attempt,
-          :message(message.id),
-          decision,
-          pipeline,
-          roster,
-        )
-      }
-      :restarted(_) => source.untracked(roster)
-        .flat_map(attempt => replay(edit source, attempt, :tracker_died, pipeline, roster))
+      :replay(lost) => replay(edit source, lost.attempt, :lost(lost.id), pipeline, roster, now)
+      :failed(message) =>
+        fail_attempt(edit source, message.attempt, :message(message.id), pipeline, roster, now)
+      :restarted(_) => source.untracked(roster, now)
+        .flat_map(attempt => replay(edit source, attempt, :tracker_died, pipeline, roster, now))
       else => misdelivered()
     }
     :tracker(tracker) => send_all(match letter {
@@ -89,15 +88,25 @@ pub fn Role.on_letter(
   }
 }
 
-pub fn Role.on_alarm(edit self, alarm: Alarm, pipeline: Pipeline, roster: Roster) -> List<Action> {
+pub fn Role.on_alarm(
+  edit self,
+  alarm: Alarm,
+  pipeline: Pipeline,
+  roster: Roster,
+  now: Int,
+) -> List<Action> {
   match alarm {
     :input(text) => {
       :source(source) = edit self else misdelivered()
-      launch(source.admit(text, pipeline, roster))
+      launch(source.admit(text, pipeline, roster, now), pipeline)
+    }
+    :timeout(attempt) => {
+      :source(source) = edit self else misdelivered()
+      fail_attempt(edit source, attempt, :timeout, pipeline, roster, now)
     }
     :retry(failed, failure) => {
       :source(source) = edit self else misdelivered()
-      retry(edit source, failed, failure, pipeline, roster)
+      retry(edit source, failed, failure, pipeline, roster, now)
     }
     :work => {
       :worker(worker) = edit self else misdelivered()
@@ -119,23 +128,24 @@ fn replay(
   cause: Cause,
   pipeline: Pipeline,
   roster: Roster,
+  now: Int,
 ) -> List<Action> {
-  start = source.replay(failed, pipeline, roster) else return []
-  [Action.note(:replayed(failed, cause))] + launch(start)
+  start = source.replay(failed, pipeline, roster, now) else return []
+  [Action.note(:replayed(failed, cause))] + launch(start, pipeline)
 }
 
-// Acts on what the source decided about a failed attempt.
-fn follow_failure(
+fn fail_attempt(
   edit source: Source,
   failed: Attempt,
   failure: Failure,
-  decision: Decision,
   pipeline: Pipeline,
   roster: Roster,
+  now: Int,
 ) -> List<Action> {
+  decision = source.on_failure(failed, failure, pipeline.policy, now) else return []
   next: List<Action> = match decision {
     :set_aside => [:note(:set_aside(failed, failure))]
-    :retry_after(0) => retry(edit source, failed, failure, pipeline, roster)
+    :retry_after(0) => retry(edit source, failed, failure, pipeline, roster, now)
     :retry_after(ticks) => [:set_alarm(ticks, :retry(failed, failure))]
   }
 
@@ -148,14 +158,24 @@ fn retry(
   failure: Failure,
   pipeline: Pipeline,
   roster: Roster,
+  now: Int,
 ) -> List<Action> {
-  [Action.note(:retried(failed, failure))] + launch(source.retry(failed, pipeline, roster))
+  [Action.note(:retried(failed, failure))]
+    + launch(source.retry(failed, pipeline, roster, now), pipeline)
 }
 
-fn launch(start: Start) -> List<Action> {
+fn launch(start: Start, pipeline: Pipeline) -> List<Action> {
   claim every letter: Letter { result.has(:send(letter)) == start.letters().has(letter) }
+  claim if pipeline.policy.timeout is some(ticks) {
+    result.has(:set_alarm(ticks, :timeout(start.attempt)))
+  }
 
-  [Action.note(:started(start))] + send_all(start.letters())
+  var actions = [Action.note(:started(start))] + send_all(start.letters())
+  if pipeline.policy.timeout is some(ticks) {
+    actions.push(:set_alarm(ticks, :timeout(start.attempt)))
+  }
+
+  actions
 }
 
 fn follow_up(take progress: Progress) -> List<Action> {

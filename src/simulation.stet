@@ -72,10 +72,10 @@ fn World.schedule(edit self, delay: Int, take happening: Happening) {
 fn World.happen(edit self, happening: Happening) {
   match happening {
     :delivery(packet) => if edit @running.get(packet.to) is some(process) {
-      @apply(packet.to, process.on_packet(packet, @scenario.pipeline))
+      @apply(packet.to, process.on_packet(packet, @scenario.pipeline, @now))
     }
     :timer(life, timer) => if edit @running.get(life) is some(process) {
-      @apply(life, process.on_timer(timer, @scenario.pipeline))
+      @apply(life, process.on_timer(timer, @scenario.pipeline, @now))
     }
     :kill(node) => @kill(node)
     :restart(node) => @restart(node)

@@ -3,14 +3,25 @@
 import ./dispatcher { Dispatcher }
 import ./network { Ticks }
 import ./pipeline { Pipeline }
-import ./protocol { Attempt, Letter, Message, Payload, Piece, Report, root, source_life }
+import ./protocol { Attempt, Letter, Message, MessageId, Payload, Piece, Report, root, source_life }
 import ./retry { RetryPolicy }
 import ./roster { Roster }
 
 pub type State = running | backing_off | acknowledged | set_aside
 
-// `attempt` is the latest one, and `failures` leaves out those that were given up for a death.
-pub data Input { text: Text, attempt: Attempt, state: State = :running, failures: Size = 0 }
+pub data Input {
+  text: Text,
+  attempt: Attempt,  // The latest one.
+  deadline: Int?,    // The tick at which that attempt times out.
+  state: State = :running,
+  failures: Size = 0,  // This leaves out the attempts that were given up for a death.
+}
+
+// On the tick of its deadline, an attempt can only time out, even if some news comes before the
+// alarm.
+fn Input.is_pending(self, now: Int) -> Bool {
+  @state == :running and (@deadline is not some(tick) or now < tick)
+}
 
 pub type Source { pub readonly inputs: List<Input> = [], dispatcher: Dispatcher }
   claim every index, input in @inputs { input.attempt.input == index }
@@ -52,24 +63,31 @@ spec fn Start.begins(self, input: Input) -> Bool {
 
 pub fn Source.new() -> Source { Source { dispatcher: Dispatcher.new(source_life) } }
 
-pub fn Source.admit(edit self, text: Str, pipeline: Pipeline, roster: Roster) -> Start {
-  claim @inputs == old @inputs + [Input { text, attempt: result.attempt }]
+pub fn Source.admit(edit self, text: Str, pipeline: Pipeline, roster: Roster, now: Int) -> Start {
+  claim @inputs
+    == old @inputs
+      + [Input { text, attempt: result.attempt, deadline: pipeline.policy.deadline(now) }]
   claim result.begins(@inputs[old @inputs.size]) and not roster.is_dead(result.attempt.tracker)
 
   input = @inputs.size
   tracker = roster.latest(:tracker(input % pipeline.trackers))
-  @inputs.push(Input { text, attempt: Attempt { input, number: 1, tracker } })
+  deadline = pipeline.policy.deadline(now)
+  @inputs.push(Input { text, attempt: Attempt { input, number: 1, tracker }, deadline })
   @start(input, pipeline, roster)
 }
 
-// A verdict only counts if it's about an input's latest attempt, and is the first on that attempt.
-fn Source.is_pending(self, attempt: Attempt) -> Bool {
-  @inputs.get(attempt.input) is some(input) and input.attempt == attempt and input.state == :running
+// A verdict only counts if it's about an input's latest attempt, and that hasn't ended.
+fn Source.is_pending(self, attempt: Attempt, now: Int) -> Bool {
+  @inputs.get(attempt.input) is some(input) and input.attempt == attempt and input.is_pending(now)
+}
+
+fn Source.is_in_state(self, attempt: Attempt, state: State) -> Bool {
+  @inputs.get(attempt.input) is some(input) and input.attempt == attempt and input.state == state
 }
 
 // Returns whether this acknowledged the input.
-pub fn Source.on_complete(edit self, attempt: Attempt) -> Bool {
-  claim result == (old self).is_pending(attempt)
+pub fn Source.on_complete(edit self, attempt: Attempt, now: Int) -> Bool {
+  claim result == (old self).is_pending(attempt, now)
   claim @inputs.size == old @inputs.size
 
   // An input is acknowledged by the completion of its latest attempt, and by no other.
@@ -78,19 +96,36 @@ pub fn Source.on_complete(edit self, attempt: Attempt) -> Bool {
       == if result and was.attempt == attempt { Input { ..was, state: :acknowledged } } else { was }
   }
 
-  if not @is_pending(attempt) { return false }
+  if not @is_pending(attempt, now) { return false }
   @inputs[attempt.input].state = :acknowledged
   true
 }
 
+pub type Failure = message(MessageId) | timeout
 pub type Decision = retry_after(Ticks) | set_aside
 
 // Returns what's to become of the input, or none if the attempt had ended already.
-pub fn Source.on_failure(edit self, attempt: Attempt, policy: RetryPolicy) -> Decision? {
-  claim (result is not none) == (old self).is_pending(attempt)
+pub fn Source.on_failure(
+  edit self,
+  attempt: Attempt,
+  failure: Failure,
+  policy: RetryPolicy,
+  now: Int,
+) -> Decision? {
+  claim (result is not none) == match failure {
+    :message(_) => (old self).is_pending(attempt, now)
+    :timeout => (old self).is_in_state(attempt, :running)
+  }
+
   claim @has_failed(old self, attempt, policy, result)
 
-  if not @is_pending(attempt) { return none }
+  counts = if failure == :timeout {
+    @is_in_state(attempt, :running)
+  } else {
+    @is_pending(attempt, now)
+  }
+
+  if not counts { return none }
   edit input = @inputs[attempt.input]
   wait = policy.wait(input.failures)
   input.failures += 1
@@ -125,36 +160,54 @@ spec fn Source.has_failed(
 }
 
 // Starts the next attempt at once, since a death spoiled this one.
-pub fn Source.replay(edit self, lost: Attempt, pipeline: Pipeline, roster: Roster) -> Start? {
-  claim (result is not none) == (old self).is_pending(lost)
+pub fn Source.replay(
+  edit self,
+  lost: Attempt,
+  pipeline: Pipeline,
+  roster: Roster,
+  now: Int,
+) -> Start? {
+  claim (result is not none) == (old self).is_pending(lost, now)
   claim if result is some(start) {
-    @has_followed(old self, lost, start) and not roster.is_dead(start.attempt.tracker)
+    @has_followed(old self, lost, start, pipeline.policy.deadline(now))
+      and not roster.is_dead(start.attempt.tracker)
   } else {
     @inputs == old @inputs
   }
 
-  if not @is_pending(lost) { return none }
-  @start_next(lost, pipeline, roster)
+  if not @is_pending(lost, now) { return none }
+  @start_next(lost, pipeline, roster, now)
 }
 
 // Starts the next attempt, once the wait after this one's failure is over.
-pub fn Source.retry(edit self, failed: Attempt, pipeline: Pipeline, roster: Roster) -> Start {
-  require @inputs.get(failed.input) is some(input)
-    and input.attempt == failed
-    and input.state == :backing_off
-  claim @has_followed(old self, failed, result) and not roster.is_dead(result.attempt.tracker)
+pub fn Source.retry(
+  edit self,
+  failed: Attempt,
+  pipeline: Pipeline,
+  roster: Roster,
+  now: Int,
+) -> Start {
+  require @is_in_state(failed, :backing_off)
+  claim @has_followed(old self, failed, result, pipeline.policy.deadline(now))
+    and not roster.is_dead(result.attempt.tracker)
 
-  @start_next(failed, pipeline, roster)
+  @start_next(failed, pipeline, roster, now)
 }
 
 // Only this attempt's input is replayed, under the next number, and that counts no failure.
-spec fn Source.has_followed(self, before: Source, ended: Attempt, start: Start) -> Bool {
+spec fn Source.has_followed(
+  self,
+  before: Source,
+  ended: Attempt,
+  start: Start,
+  deadline: Int?,
+) -> Bool {
   @inputs.size == before.inputs.size and every index, was in before.inputs {
     input = @inputs[index]
     if index == ended.input {
       start.begins(input)
         and input.attempt.number == ended.number + 1
-        and input == Input { ..was, attempt: input.attempt, state: :running }
+        and input == Input { ..was, attempt: input.attempt, deadline, state: :running }
     } else {
       input == was
     }
@@ -162,22 +215,30 @@ spec fn Source.has_followed(self, before: Source, ended: Attempt, start: Start) 
 }
 
 // A tracker that restarts has forgotten its families, so its announcement asks for all of these.
-pub fn Source.untracked(self, roster: Roster) -> List<Attempt> {
+pub fn Source.untracked(self, roster: Roster, now: Int) -> List<Attempt> {
   claim every attempt: Attempt {
-    result.has(attempt) == (@is_pending(attempt) and roster.is_dead(attempt.tracker))
+    result.has(attempt) == (@is_pending(attempt, now) and roster.is_dead(attempt.tracker))
   }
 
   @inputs
-    .filter(input => input.state == :running and roster.is_dead(input.attempt.tracker))
+    .filter(input => input.is_pending(now) and roster.is_dead(input.attempt.tracker))
     .map(input => input.attempt)
 }
 
-fn Source.start_next(edit self, ended: Attempt, pipeline: Pipeline, roster: Roster) -> Start {
-  proved require @inputs.get(ended.input) is some(input) and input.state is :running | :backing_off
+fn Source.start_next(
+  edit self,
+  ended: Attempt,
+  pipeline: Pipeline,
+  roster: Roster,
+  now: Int,
+) -> Start {
+  proved require @is_in_state(ended, :running) or @is_in_state(ended, :backing_off)
 
   tracker = roster.latest(ended.tracker.node)
-  @inputs[ended.input].attempt = Attempt { ..ended, number: ended.number + 1, tracker }
-  @inputs[ended.input].state = :running
+  edit input = @inputs[ended.input]
+  input.attempt = Attempt { ..ended, number: ended.number + 1, tracker }
+  input.deadline = pipeline.policy.deadline(now)
+  input.state = :running
   @start(ended.input, pipeline, roster)
 }
 

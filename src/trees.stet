@@ -32,6 +32,7 @@ fn heading(record: AttemptRecord) -> Text {
     some(:acknowledged(tick)) => "acknowledged at tick {tick}"
     some(:replayed(tick, _)) => "given up at tick {tick}"
     some(:failed(tick, :message(_))) => "failed at tick {tick}"
+    some(:failed(tick, :timeout)) => "timed out at tick {tick}"
     none => "NOT ACKNOWLEDGED"
   }
 

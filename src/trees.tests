@@ -68,3 +68,46 @@ test "a joined message names each other input once, even one that's in it from t
     """
   expect drawing(description).contains(`output "a+b+c" (shared with inputs 1, 2)`)
 }
+
+// The notice of the restart is sent at tick 11, before the attempt starts, and arrives at tick 21.
+test "a timeout beats the news of a tracker's death on the same tick" {
+  description = """
+    delay 10
+    spacing 16
+    trackers 1
+    timeout 5
+    retries 0
+    stage loud upper
+    input a
+    input b
+    kill tracker 1 at 0
+    """
+  expect drawing(description).contains("attempt 1, from tick 16 on tracker 1: timed out at tick 21")
+}
+
+test "an input that waits at a join times out, and both of its attempts are joined later" {
+  description = """
+    delay 1
+    workers 1
+    trackers 1
+    spacing 12
+    timeout 10
+    stage pack join 2
+    input a
+    input b
+    """
+  expect drawing(description) == """
+    Input 1
+      attempt 1, from tick 0 on tracker 1: timed out at tick 10
+      └─ #1 pack "a" on worker 1: joined at tick 14
+         └─ #4 output "a+b" (shared with input 2): written at tick 15
+      attempt 2, from tick 10 on tracker 1: acknowledged at tick 17
+      └─ #2 pack "a" on worker 1: joined at tick 14
+         └─ #4 output "a+b" (shared with input 2): written at tick 15
+
+    Input 2
+      attempt 1, from tick 12 on tracker 1: acknowledged at tick 17
+      └─ #3 pack "b" on worker 1: joined at tick 14
+         └─ #4 output "a+b" (shared with input 1): written at tick 15
+    """
+}
