@@ -290,3 +290,201 @@ test "a death uses up no retry, and doesn't shorten a wait" with scenarios {
     """
   with_tool(() => { expect run_command("", input) == CommandResult { stdout } })
 }
+
+test "a poison input is set aside, and what it wrote is listed" with scenarios {
+  input = """
+    workers 1
+    trackers 1
+    delay 1..1
+    spacing 40
+    stage cut words
+    stage check fail bad
+    input ok bad
+    input fine
+    """
+  stdout = """
+    Input 1
+      attempt 1, from tick 0 on tracker 1: failed at tick 7
+      └─ #1 cut "ok bad" on worker 1: finished at tick 2
+         ├─ #2 check "ok" on worker 1: finished at tick 4
+         │  └─ #4 output "ok": written at tick 5
+         └─ #3 check "bad" on worker 1: FAILED at tick 5
+      attempt 2, from tick 7 on tracker 1: failed at tick 14
+      └─ #5 cut "ok bad" on worker 1: finished at tick 9
+         ├─ #6 check "ok" on worker 1: finished at tick 11
+         │  └─ #8 output "ok": skipped as a repeat at tick 12
+         └─ #7 check "bad" on worker 1: FAILED at tick 12
+      attempt 3, from tick 14 on tracker 1: failed at tick 21
+      └─ #9 cut "ok bad" on worker 1: finished at tick 16
+         ├─ #10 check "ok" on worker 1: finished at tick 18
+         │  └─ #12 output "ok": skipped as a repeat at tick 19
+         └─ #11 check "bad" on worker 1: FAILED at tick 19
+
+    Input 2
+      attempt 1, from tick 40 on tracker 1: acknowledged at tick 47
+      └─ #13 cut "fine" on worker 1: finished at tick 42
+         └─ #14 check "fine" on worker 1: finished at tick 44
+            └─ #15 output "fine": written at tick 45
+
+    Deaths and replays
+      tick 7: input 1 replayed, as #3 failed at check
+      tick 14: input 1 replayed, as #7 failed at check
+      tick 21: input 1 set aside, as #11 failed at check
+
+    Final outputs
+      "ok"
+      "fine"
+
+    Dead letters
+      input 1 "ok bad"
+        wrote "ok"
+
+    1 of 2 inputs acknowledged, 2 replays, 2 outputs, 1 set aside
+    76 packets sent, 0 dropped, 0 repeated
+
+    """
+  with_tool(() => {
+    expect run_command("", input) == CommandResult { exit_code: 4, stdout }
+  })
+}
+
+test "a dead letter lists an output that its partner's replay wrote" with scenarios {
+  input = """
+    workers 1
+    trackers 1
+    delay 1..1
+    spacing 30
+    retries 0
+    timeout 15
+    stage pair join 2
+    stage label upper
+    input a
+    input b
+    kill worker 1 at 33
+    """
+  stdout = """
+    Input 1
+      attempt 1, from tick 0 on tracker 1: timed out at tick 15
+      └─ #1 pair "a" on worker 1: joined at tick 32
+         └─ #3 label "a+b" on worker 1 (shared with input 2): LOST
+
+    Input 2
+      attempt 1, from tick 30 on tracker 1: given up at tick 40
+      └─ #2 pair "b" on worker 1: joined at tick 32
+         └─ #3 label "a+b" on worker 1 (shared with input 1): LOST
+      attempt 2, from tick 40 on tracker 1: acknowledged at tick 47
+      └─ #4 pair "b" on worker 1: had its join rebuilt at tick 42
+         └─ #5 label "a+b" on worker 1: finished at tick 44
+            └─ #6 output "A+B": written at tick 45
+
+    Deaths and replays
+      tick 15: input 1 set aside, as it timed out
+      tick 33: worker 1 died
+      tick 35: worker 1 restarted
+      tick 40: input 2 replayed, as #3 was lost with worker 1
+
+    Final outputs
+      "A+B"
+
+    Dead letters
+      input 1 "a"
+        wrote "A+B"
+
+    1 of 2 inputs acknowledged, 1 replay, 1 output, 1 set aside
+    39 packets sent, 0 dropped, 0 repeated
+
+    """
+  with_tool(() => {
+    expect run_command("", input) == CommandResult { exit_code: 4, stdout }
+  })
+}
+
+test "a timeout beats a completion on the same tick" with scenarios {
+  input = """
+    workers 1
+    trackers 1
+    delay 1..1
+    retries 1
+    backoff 5
+    timeout 5
+    stage label upper
+    input a
+    """
+  stdout = """
+    Input 1
+      attempt 1, from tick 0 on tracker 1: timed out at tick 5
+      └─ #1 label "a" on worker 1: finished at tick 2
+         └─ #2 output "A": written at tick 3
+      attempt 2, from tick 10 on tracker 1: timed out at tick 15
+      └─ #3 label "a" on worker 1: finished at tick 12
+         └─ #4 output "A": skipped as a repeat at tick 13
+
+    Deaths and replays
+      tick 10: input 1 replayed, as it timed out
+      tick 15: input 1 set aside, as it timed out
+
+    Final outputs
+      "A"
+
+    Dead letters
+      input 1 "a"
+        wrote "A"
+
+    0 of 1 input acknowledged, 1 replay, 1 output, 1 set aside
+    24 packets sent, 0 dropped, 0 repeated
+
+    """
+  with_tool(() => {
+    expect run_command("", input) == CommandResult { exit_code: 4, stdout }
+  })
+}
+
+test "one input is set aside, and another is left waiting" with scenarios {
+  input = """
+    workers 1
+    trackers 1
+    delay 1..1
+    spacing 30
+    retries 1
+    backoff 4
+    stage cut words
+    stage check fail bad
+    stage pair join 2
+    input bad bad
+    input ok
+    """
+  stdout = """
+    Input 1
+      attempt 1, from tick 0 on tracker 1: failed at tick 6
+      └─ #1 cut "bad bad" on worker 1: finished at tick 2
+         ├─ #2 check "bad" on worker 1: FAILED at tick 4
+         └─ #3 check "bad" on worker 1: FAILED at tick 5
+      attempt 2, from tick 10 on tracker 1: failed at tick 16
+      └─ #4 cut "bad bad" on worker 1: finished at tick 12
+         ├─ #5 check "bad" on worker 1: FAILED at tick 14
+         └─ #6 check "bad" on worker 1: FAILED at tick 15
+
+    Input 2
+      attempt 1, from tick 30 on tracker 1: NOT ACKNOWLEDGED
+      └─ #7 cut "ok" on worker 1: finished at tick 32
+         └─ #8 check "ok" on worker 1: finished at tick 34
+            └─ #9 pair "ok" on worker 1: STILL WAITING for partners
+
+    Deaths and replays
+      tick 10: input 1 replayed, as #2 failed at check
+      tick 16: input 1 set aside, as #5 failed at check
+
+    Final outputs
+      none
+
+    Dead letters
+      input 1 "bad bad"
+
+    0 of 2 inputs acknowledged, 1 replay, 0 outputs, 1 set aside
+    44 packets sent, 0 dropped, 0 repeated
+
+    """
+  with_tool(() => {
+    expect run_command("", input) == CommandResult { exit_code: 1, stdout }
+  })
+}

@@ -1,5 +1,6 @@
 // All that the command prints about a run.
 import json
+import ./dead_letters { DeadLetter }
 import ./genealogy { Genealogy }
 import ./history { Cause, Entry }
 import ./pipeline { Pipeline }
@@ -16,6 +17,10 @@ pub fn write<E>(run: Run, genealogy: Genealogy, pipeline: Pipeline, print: fn(St
     print,
   )
   write_list("Final outputs", run.outputs.map(output => json.quote(output.text)), print)
+  letters = dead_letters.list(run, genealogy)
+  if not letters.is_empty() {
+    write_list("Dead letters", letters.flat_map(describe), print)
+  }
 
   inputs = genealogy.attempts_by_input.size.with_noun("input", "inputs")
   replays = run.history
@@ -54,6 +59,11 @@ fn write_list<E>(title: Str, items: [Text], print: fn(Str) fails E) {
   for item in items { print("  {item}") }
   if items.is_empty() { print("  none") }
   print("")
+}
+
+fn describe(letter: DeadLetter) -> List<Text> {
+  ["input {letter.input + 1} {json.quote(letter.text)}"]
+    + letter.written.map(text => "  wrote {json.quote(text)}")
 }
 
 fn incident(entry: Entry, genealogy: Genealogy, pipeline: Pipeline) -> Text? {

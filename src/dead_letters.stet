@@ -1,0 +1,46 @@
+// The inputs that were set aside, and the final outputs that got out with something of theirs.
+import ./genealogy { Genealogy }
+import ./history { Entry }
+import ./protocol { Origin }
+import ./simulation { Run }
+
+pub data DeadLetter { input: Size, text: Text, written: List<Text> = [] }
+
+pub fn list(run: Run, genealogy: Genealogy) -> List<DeadLetter> {
+  if genealogy.set_aside.is_empty() { return [] }
+
+  var letters = Map<Size, DeadLetter>()
+  for input in genealogy.set_aside.keys().sorted() {
+    first = genealogy.member(genealogy.attempts_by_input[input][0].first)
+    letters[input] = DeadLetter { input, text: first.message.payload.text }
+  }
+
+  contributors = trace_origins(genealogy.set_aside, run.history)
+  for output in run.outputs {
+    inputs = contributors.get(output.piece.origin) else continue
+    for input in inputs { letters[input].written.push(output.text) }
+  }
+
+  letters.values()
+}
+
+// Finds which of these inputs went into each origin, through any number of joins. A message's
+// families wouldn't tell, since a rebuilt copy of a joined message leaves out the partners.
+fn trace_origins(inputs: Set<Size>, history: [Entry]) -> Map<Origin, Set<Size>> {
+  var contributors = Map<Origin, Set<Size>>()
+  for input in inputs { contributors[:input(input)] = Set.of([input]) }
+  for entry in history {
+    :stepped(step) = entry.event else continue
+    if step.outcome != :joined { continue }
+
+    var members = Set<Size>()
+    for part in step.finished {
+      if contributors.get(part.payload.piece.origin) is some(earlier) { members.add_all(earlier) }
+    }
+
+    // A stage sends to at least one place, and all that a group makes has the same origin.
+    contributors[step.created[0].payload.piece.origin] = members
+  }
+
+  contributors
+}
