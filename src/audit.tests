@@ -1,9 +1,10 @@
 // Checks a run's history against the rules in NOTES.md, apart from rule 5, which ledger.tests has.
 // It works out who descends from whom by itself, and doesn't believe the families that messages
 // carry, or anything that a tracker says.
-import ./history { Cause }
+import ./history { Cause, Entry }
 import ./link { Packet }
 import ./protocol { Attempt, Descendant, Life, MessageId }
+import ./retry { RetryPolicy }
 import ./samples { attempt, id, worker }
 import ./scenario { Scenario }
 import ./simulation { Run }
@@ -21,6 +22,7 @@ pub fn Wire.record(edit self, packet: Packet) {
     :letter(:message(message)) => @messages.add(message.id)
     :letter(:report(report)) =>
       @reports.add(Descendant { attempt: report.attempt, id: report.finished })
+    :letter(:failure(message)) => @reports.add(message)
     :letter(:inquiry(message)) => @inquiries.get_or_insert(message, Set()).add(packet.serial)
     else => {}
   }
@@ -29,9 +31,11 @@ pub fn Wire.record(edit self, packet: Packet) {
 type Audit {
   ancestors: Map<MessageId, Set<Attempt>> = Map(),
   finished: Set<MessageId> = Set(),
+  failed: Set<MessageId> = Set(),  // These never count as finished.
   held: Set<MessageId> = Set(),
   latest: Map<Int, Attempt> = Map(),
   acknowledged: Set<Int> = Set(),
+  set_aside: Set<Int> = Set(),
   dead: Set<Life> = Set(),
 }
 
@@ -45,12 +49,13 @@ pub fn check_rules(scenario: Scenario, run: Run, wire: Wire) {
     else => []
   }))
 
+  check_retries(scenario.pipeline.policy, run.history)
   var audit = Audit {}
   for entry in run.history {
     match entry.event {
       :started(start) => {
         input = start.attempt.input
-        expect not audit.acknowledged.has(input)
+        expect not audit.acknowledged.has(input) and not audit.set_aside.has(input)
         expect start.attempt.number == (audit.latest.get(input)?.number else 0) + 1
         audit.latest[input] = start.attempt
         expect audit.ancestors.put(start.message.id, Set.of([start.attempt])) is none
@@ -58,7 +63,13 @@ pub fn check_rules(scenario: Scenario, run: Run, wire: Wire) {
       :stepped(step) => {
         var ancestors = Set<Attempt>()
         for parent in step.finished {
-          expect audit.finished.add(parent.id)
+          expect not audit.finished.has(parent.id) and not audit.failed.has(parent.id)
+          if step.outcome == :failed {
+            audit.failed.add(parent.id)
+          } else {
+            audit.finished.add(parent.id)
+          }
+
           ancestors.add_all(audit.ancestors[parent.id])
         }
 
@@ -74,7 +85,10 @@ pub fn check_rules(scenario: Scenario, run: Run, wire: Wire) {
       // Rule 3.
       :replayed(attempt, cause) => expect audit.is_justified(attempt, cause, ever_finished, wire)
       :died(life) => expect audit.dead.add(life)
-      :failed(_, _) | :retried(_, _) | :set_aside(_, _) | :restarted(_) => {}
+      :failed(attempt, :message(id)) =>
+        expect audit.failed.has(id) and audit.ancestors[id].has(attempt)
+      :set_aside(attempt, _) => expect audit.set_aside.add(attempt.input)
+      :failed(_, :timeout) | :retried(_, _) | :restarted(_) => {}
     }
   }
 
@@ -84,14 +98,65 @@ pub fn check_rules(scenario: Scenario, run: Run, wire: Wire) {
     expect audit.dead.has(message.id.maker) and serials.size == 1
   }
 
-  // Rules 2 and 6: all that can keep an input from being acknowledged is a join that isn't full.
+  // Rules 2, 6 and 7: an input is acknowledged, set aside, or waiting at a join that isn't full.
   expect audit.latest.size == scenario.inputs.size
   for input, attempt in audit.latest {
-    if audit.acknowledged.has(input) { continue }
+    expect not (audit.acknowledged.has(input) and audit.set_aside.has(input))
+    if audit.acknowledged.has(input) or audit.set_aside.has(input) { continue }
+    expect scenario.pipeline.policy.timeout is none
     left = audit.unfinished(attempt)
     expect not left.is_empty() and not audit.dead.has(attempt.tracker)
     expect left.all(id => audit.held.has(id) and not audit.dead.has(id.holder))
   }
+}
+
+// Rules 6, 8 and 9: each attempt ends once and in time, and the right thing follows at the right
+// tick.
+fn check_retries(policy: RetryPolicy, history: [Entry]) {
+  var running = Map<Attempt, Int>(), failures = Map<Int, Int>()
+  var replays_due = Map<Int, Int>()  // The tick of each input's next start.
+  var sequels_due = List<Entry>()    // What still has to follow the failures so far.
+  for entry in history {
+    (ended, has_timed_out) = match entry.event {
+      :started(start) => {
+        due = replays_due.swap_remove(start.attempt.input)
+        expect if start.attempt.number == 1 { due is none } else { due == entry.tick }
+        running[start.attempt] = entry.tick
+        continue
+      }
+      :retried(attempt, _) | :set_aside(attempt, _) => {
+        _ = sequels_due.remove(sequels_due.find(entry) else panic("no failure called for this"))
+        if entry.event is :retried(_, _) { replays_due[attempt.input] = entry.tick }
+        continue
+      }
+      :acknowledged(attempt) => (attempt, false)
+      :replayed(attempt, _) => {
+        replays_due[attempt.input] = entry.tick
+        (attempt, false)
+      }
+      :failed(attempt, failure) => {
+        failures.increment(attempt.input)
+        count = failures[attempt.input]
+        sequels_due.push(
+          if count == policy.retries + 1 {
+            Entry { tick: entry.tick, event: :set_aside(attempt, failure) }
+          } else {
+            wait = min(policy.backoff * 2.pow(count - 1), 1_000_000_000)
+            Entry { tick: entry.tick + wait, event: :retried(attempt, failure) }
+          }
+        )
+
+        (attempt, failure == :timeout)
+      }
+      :stepped(_) | :held(_) | :died(_) | :restarted(_) => continue
+    }
+
+    age = entry.tick - (running.swap_remove(ended) else panic("an attempt ended twice"))
+    expect has_timed_out == (policy.timeout is some(limit) and age >= limit)
+    expect policy.timeout is not some(limit) or age <= limit
+  }
+
+  expect replays_due.is_empty() and sequels_due == []
 }
 
 fn Audit.is_justified(

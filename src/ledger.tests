@@ -1,6 +1,9 @@
-// Checks rule 5 on a run's history, with a plain model of the stages as README.md describes them.
-// It works out by itself which messages are copies of each other and what each has to become, and
-// doesn't believe the pieces that messages carry, or a join's journal.
+// Checks rule 5, the failures and the dead letters on a run's history, with a plain model of the
+// stages as README.md describes them. It works out by itself which messages are copies of each
+// other and what each has to become, and doesn't believe the pieces that messages carry, or a
+// join's journal.
+import ./dead_letters { DeadLetter }
+import ./genealogy { Genealogy }
 import ./joiner { JoinRule }
 import ./pipeline { Operation, Transform }
 import ./protocol { Life, Message, MessageId, Target }
@@ -21,25 +24,33 @@ type Ledger {
   items: List<Item>,  // The inputs come first.
   item_of: Map<MessageId, Size> = Map(),
   waiting_since: Map<MessageId, Int> = Map(),
-  written: List<Text> = [],
+  highest_attempt: Map<MessageId, Int> = Map(),
+  written: List<Size> = [],
 }
 
 pub fn check_outputs(scenario: Scenario, run: Run) {
   items = scenario.inputs.map(text => Item { target: :stage(0), text })
-  var ledger = Ledger { scenario, items }, dead = Set<Life>()
+  var ledger = Ledger { scenario, items }, dead = Set<Life>(), set_aside = List<Size>()
   for entry in run.history {
     match entry.event {
-      :started(start) => ledger.identify([start.message], [start.attempt.input])
+      :started(start) => {
+        ledger.identify([start.message], [start.attempt.input])
+        ledger.highest_attempt[start.message.id] = start.attempt.number
+      }
       :stepped(step) => ledger.follow(step, entry.tick)
       :held(id) => ledger.waiting_since[id] = entry.tick
       // Every output of an input has been written by the time that it's acknowledged.
       :acknowledged(attempt) => expect ledger.outstanding(attempt.input) == []
       :died(life) => dead.add(life)
-      :replayed(_, _) | :failed(_, _) | :retried(_, _) | :set_aside(_, _) | :restarted(_) => {}
+      :set_aside(attempt, _) => set_aside.push(attempt.input)
+      :replayed(_, _) | :failed(_, _) | :retried(_, _) | :restarted(_) => {}
     }
   }
 
-  expect run.outputs.map(output => copy output.text) == ledger.written
+  expect run.outputs.map(output => copy output.text)
+    == ledger.written.map(item => copy ledger.items[item].text)
+  expect dead_letters.list(run, Genealogy.of(run.history))
+    == set_aside.sorted().map(input => ledger.dead_letter(input))
   ledger.check_left_waiting(ledger.waiting_since.keys().filter(id => not dead.has(id.holder)))
 }
 
@@ -55,6 +66,15 @@ fn Ledger.follow(edit self, step: Step, now: Int) {
   first = copy @items[parents[0]]
   expect parents.all(parent => @items[parent].target == first.target)
 
+  attempt = step.finished.map(message => @highest_attempt[message.id]).max()
+    else panic("a step has a message")
+  for child in step.created { @highest_attempt[child.id] = attempt }
+  expect (step.outcome == :failed) == @should_fail(first, attempt)
+  if step.outcome == :failed {
+    expect step.finished.size == 1 and step.created.is_empty()
+    return
+  }
+
   if first.children is none {
     @process(parents, step, now)
   } else {
@@ -68,6 +88,12 @@ fn Ledger.follow(edit self, step: Step, now: Int) {
   for message in step.finished { @waiting_since.swap_remove(message.id) }
 }
 
+fn Ledger.should_fail(self, item: Item, attempt: Int) -> Bool {
+  :stage(index) = item.target else return false
+  :check(rule) = @scenario.pipeline.stages[index].operation else return false
+  parts(item.text, rule.text).size > 1 and (rule.first is not some(last) or 1 <= attempt <= last)
+}
+
 // Works out what these items become, the first time that they're processed.
 fn Ledger.process(edit self, parents: [Size], step: Step, now: Int) {
   expect parents.all(parent => @items[parent].children is none)
@@ -76,7 +102,7 @@ fn Ledger.process(edit self, parents: [Size], step: Step, now: Int) {
   match @items[parents[0]].target {
     :output => {
       expect step.outcome == :written and step.finished.size == 1
-      @written.push(texts[0])
+      @written.push(parents[0])
     }
     :stage(index) => {
       stage = @scenario.pipeline.stages[index]
@@ -97,6 +123,20 @@ fn Ledger.process(edit self, parents: [Size], step: Step, now: Int) {
 fn Ledger.outstanding(self, item: Size) -> List<Text> {
   children = @items[item].children else return [@items[item].text]
   children.flat_map(child => @outstanding(child))
+}
+
+fn Ledger.leads_to(self, item: Size, later: Size) -> Bool {
+  item == later
+    or (@items[item].children is some(children) and children.any(child => @leads_to(child, later)))
+}
+
+fn Ledger.dead_letter(self, input: Size) -> DeadLetter {
+  outputs = @written.filter(output => @leads_to(input, output))
+  DeadLetter {
+    input,
+    text: @items[input].text,
+    written: outputs.map(item => copy @items[item].text),
+  }
 }
 
 // In the end, a message can only be waiting for partners that never came.

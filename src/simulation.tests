@@ -2,8 +2,9 @@ import ./audit { Wire, check_rules }
 import ./joiner { JoinRule }
 import ./ledger { check_outputs }
 import ./network { Delay, Network }
-import ./pipeline { Operation, Pipeline, Stage, Transform }
+import ./pipeline { FailRule, Operation, Pipeline, Stage, Transform }
 import ./protocol { Target }
+import ./retry { RetryPolicy }
 import ./samples { chain }
 import ./scenario { Kill }
 
@@ -285,6 +286,33 @@ test "whatever dies, any pipeline keeps the rules" (seed: Int) {
   _ = checked_run(random_scenario(seed), seed)
 }
 
+// The same, with a random policy, and with stages that fail in place of some of the transforms.
+fn failing_scenario(seed: Int) -> Scenario {
+  var scenario = random_scenario(seed), rng = random.new(~seed)
+  stages = scenario.pipeline.stages.map(stage => {
+    rule = FailRule {
+      text: [":", "1", "a", "+"][rng.below(4)],
+      first: if rng.chance(0.6) { rng.between(1, 3) } else { none },
+    }
+
+    is_replaced = stage.operation is :transform(_) and rng.chance(0.5)
+    Stage { ..stage, operation: if is_replaced { :check(rule) } else { stage.operation } }
+  })
+
+  policy = RetryPolicy {
+    retries: rng.below(4),
+    backoff: [0, 1, 10][rng.below(3)],
+    timeout: if rng.chance(0.5) { rng.between(1, 8 * scenario.network.timeout()) } else { none },
+  }
+
+  scenario.pipeline = Pipeline { ..scenario.pipeline, stages, policy }
+  scenario
+}
+
+test "whatever dies, fails or times out, any pipeline keeps the rules" (seed: Int) {
+  _ = checked_run(failing_scenario(seed), seed)
+}
+
 // Names the rarer things that can happen in a run.
 fn Run.situations(self) -> List<Text> {
   finished = Set.of(@history.flat_map(entry => match entry.event {
@@ -300,6 +328,10 @@ fn Run.situations(self) -> List<Text> {
     :replayed(_, :lost(id)) if @history.any(other => other.event == :died(id.holder)) =>
       "lost with its holder"
     :replayed(_, :lost(_)) => "lost with its sender"
+    :retried(_, :message(_)) => "retried for a message"
+    :retried(_, :timeout) => "retried for a timeout"
+    :set_aside(_, :message(_)) => "set aside for a message"
+    :set_aside(_, :timeout) => "set aside for a timeout"
     else => none
   })
 }
@@ -330,10 +362,28 @@ test "the random runs reach every kind of step and of replay, and leave some inp
   ]
 }
 
+test "the failing runs reach every kind of retry, among joins and deaths" {
+  var seen = Set<Text>()
+  for seed in 0..100 {
+    seen.extend(checked_run(failing_scenario(seed), seed).situations())
+  }
+
+  expect seen.has_all(Set.of([
+    "failed",
+    "lost with its holder",
+    "rebuilt",
+    "retried for a message",
+    "retried for a timeout",
+    "set aside for a message",
+    "set aside for a timeout",
+    "tracker died",
+  ]))
+}
+
 // The simulated network always delivers a node's last packets before the news of its restart. The
 // nodes mustn't need that for anything but rule 3, so this holds some packets back for much longer.
 test "the rules hold even if a packet is overtaken by the news of its sender's death" (seed: Int) {
-  scenario = random_scenario(seed)
+  scenario = each(random_scenario(seed), failing_scenario(seed))
   var world = World.new(scenario, seed)
   while world.advance() is some(happening) {
     if happening is :delivery(_) and world.rng.chance(0.2) {
