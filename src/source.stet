@@ -78,6 +78,13 @@ pub fn Source.admit(edit self, text: Str, pipeline: Pipeline, roster: Roster, no
 
 // A verdict only counts if it's about an input's latest attempt, and that hasn't ended.
 fn Source.is_pending(self, attempt: Attempt, now: Int) -> Bool {
+  // The claims below call this too, so here is what it means without any helper.
+  claim result == any input in @inputs {
+    input.attempt == attempt
+      and input.state == :running
+      and not (input.deadline is some(tick) and tick <= now)
+  }
+
   @inputs.get(attempt.input) is some(input) and input.attempt == attempt and input.is_pending(now)
 }
 
@@ -114,7 +121,7 @@ pub fn Source.on_failure(
 ) -> Decision? {
   claim (result is not none) == match failure {
     :message(_) => (old self).is_pending(attempt, now)
-    :timeout => (old self).is_in_state(attempt, :running)
+    :timeout => any was in old @inputs { was.attempt == attempt and was.state == :running }
   }
 
   claim @has_failed(old self, attempt, policy, result)
