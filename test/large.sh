@@ -48,3 +48,37 @@ for name in nodes network; do
   echo '"alone"' > "$name.expected"
   check "$name"
 done
+
+# Takes a scenario's name and a line of its summary, and expects the dead letters in NAME.expected.
+check_dead_letters() {
+  code=0
+  "$PROGRAM" "$1" > "$1.printed" || code=$?
+  [ "$code" = 4 ] || { echo "$1: expected exit code 4, but got $code"; exit 1; }
+  sed -n '/^Dead letters$/,/^$/s/^  //p' "$1.printed" | cmp - "$1.expected"
+  grep -qxF "$2" "$1.printed" || { echo "$1: expected the summary '$2'"; exit 1; }
+}
+
+# The most retries, with the longest waits.
+cat > patient <<'END'
+retries 1000
+backoff 1000000000
+timeout 1000000000
+stage cut words
+stage check fail bad
+stage pack join 2 by :
+input ok:1 ok:2 bad
+input alone
+END
+printf 'input 1 "ok:1 ok:2 bad"\n  wrote "ok:1+ok:2"\ninput 2 "alone"\n' > patient.expected
+check_dead_letters patient '0 of 2 inputs acknowledged, 2,000 replays, 1 output, 2 set aside'
+
+# Every other one of 20,000 inputs is poison, and is also joined with a good one.
+awk 'BEGIN {
+  print "workers 8\nloss 10%\nrepeat 10%\nstage cut words\nstage check fail bad\nstage pack join 2 by :"
+  for (i = 1; i < 20000; i += 2) {
+    print "input " i ":a bad\ninput " i ":b"
+    print "input " i " \"" i ":a bad\"\n  wrote \"" i ":a+" i ":b\"" > "poison.expected"
+  }
+}' > poison
+check_dead_letters poison \
+  '10,000 of 20,000 inputs acknowledged, 20,000 replays, 10,000 outputs, 10,000 set aside'
