@@ -31,8 +31,9 @@ two are replayed, inputs 3 and 4 aren't, and each output is written once. This i
       tick 40: input 2 replayed, as #13 was lost with worker 2
 
 The same scenario and `--seed` always give the same run. The exit code is 0 if every input was
-acknowledged, 1 if some are left waiting at a join, 2 for a bad scenario or option, and 3 if the
-result couldn't be printed. A closed pipe, as with `| head`, ends it quietly with 141.
+acknowledged, 1 if some are left waiting at a join, 2 for a bad scenario or option, 3 if the result
+couldn't be printed, and 4 if some inputs were set aside and none is left waiting. A closed pipe, as
+with `| head`, ends it quietly with 141.
 
 ## Writing a scenario
 Each line has one instruction, and a line that starts with `#` is a comment. Time is in ticks, and a
@@ -48,17 +49,38 @@ worker processes one message in each.
 | `spacing TICKS` | The time from one input to the next | 1 |
 | `delay TICKS..TICKS` | How long a packet may take, which also reorders them | 1..5 |
 | `loss N%`, `repeat N%` | How often a packet is dropped, or delivered twice, up to 99% | 0% |
+| `timeout TICKS` | Fails an attempt this long after its start, unless it ended on an earlier tick. At least 1 | none |
+| `retries N` | How often an input is replayed for failures and timeouts, from 0 to 1,000 | 2 |
+| `backoff TICKS` | The wait before its first retry. It doubles for each further one, up to 1,000,000,000 | 0 |
 
 | Operation | What it makes of a message |
 |-|-|
 | `words`, `split TEXT` | One message for each word, or for each part between separators |
 | `upper`, `lower`, `prefix TEXT` | One changed message |
 | `keep TEXT`, `drop TEXT` | The same message or none, by whether it contains TEXT |
+| `fail TEXT` | A failure if it contains TEXT, or else the same message |
+| `fail TEXT first N` | The same, but it only fails in an input's attempts 1 to N. A joined message goes by the highest attempt number that it descends from |
 | `join N` | One message from every N, with their texts sorted and joined by `+` |
 | `join N by TEXT` | The same, among messages that are alike up to the first TEXT |
 | `join N wait TICKS` | The same, but a smaller group goes once its first message has waited that long. This can go with `by` |
 
 In a stage, quote a TEXT as you would in a shell, as in `split ", "`.
+
+## Failures and retries
+A failed message has no children, and fails each attempt that it descends from. An attempt ends once,
+by the first thing that the source learns, but its other messages run on, and may still be joined or
+written. An input that fails or times out with its retries used up is set aside for good. Replays for
+deaths never wait, and use up no retries.
+
+"Dead letters" lists the inputs that were set aside, each with every final output that it contributed
+to, even one that a partner's attempt wrote later. This is part of the result of
+`printf 'stage cut words\nstage check fail bad\ninput ok bad\n' | tmp/main`:
+
+    Dead letters
+      input 1 "ok bad"
+        wrote "ok"
+
+    0 of 1 input acknowledged, 2 replays, 1 output, 1 set aside
 
 ## How it works
 - **Reports** hold only ids: an attempt, a message that finished, and its children. A tracker keeps
@@ -66,6 +88,8 @@ In a stage, quote a TEXT as you would in a shell, as in `split ", "`.
 - **An id names its maker and its holder.** When a worker announces its restart, a tracker replays
   the families with an open message that it held. For one that it had only sent, the tracker asks the
   holder whether it arrived (src/tracker.stet). Slow work is never taken for lost work.
+- **A failure** goes to each family's tracker in place of a report, and on to the source as a verdict.
+  Only the source knows of timeouts, retries and waits (src/source.stet, src/retry.stet).
 - **A restarted tracker** has forgotten its families, so the source replays its pending inputs.
 - **A replay makes the same pieces again,** and the sink writes each piece once. A join saves its
   groups on disk, so that a replayed message can't end up in a second one (src/joiner.stet).
@@ -80,6 +104,9 @@ These are proved, each of one part of one node, for every input and state:
 - **Reports.** The letters of a step are its children, and a report on each message that it finished
   to each of that message's families. Every report names all the children, and those belong to every
   family of every message that they were made from. An attempt's first report names its first message.
+- **Failures.** A worker fails a message exactly if its stage is a `fail` that matches its text and
+  attempt numbers. It then has no children, and each of its families is sent a failure and no report.
+  A tracker passes that on exactly if the attempt has no verdict yet.
 - **Deaths.** On news of a death, a tracker asks to replay each family with an open message on a dead
   worker, and keeps every other family as it was. In those, it asks after each open message whose
   sender has died, unless it has asked before, and it never asks after a live sender's message. It
@@ -88,8 +115,12 @@ These are proved, each of one part of one node, for every input and state:
   refuses it from then on. That answer causes a replay exactly if the message is still open. A worker
   queues each message that it lets in, and takes them out one at a time, in order.
 - **The source** acknowledges an input only for its latest attempt, replays only the attempt that's
-  named, and never replays an input that it has acknowledged. Each attempt starts from the same text
-  and piece, on a tracker that isn't known to be dead.
+  named, and never changes an input that it has acknowledged or set aside. Each attempt starts from
+  the same text and piece, on a tracker that isn't known to be dead.
+- **Retries.** The source counts a failure or a timeout only for an attempt that's still running, and
+  sets the input aside exactly when that makes more than `retries`. Otherwise it chooses the doubled
+  wait. A replay for a death counts no failure, and is refused during a wait. From the tick of an
+  attempt's deadline, only its timeout can end it.
 - **Joins.** A new piece waits, or is joined with all that were waiting for its key. One that comes
   back gets its old group and text, and that copy is only left out if each of its families has had
   one. The journal gains just the pieces that are joined. A worker keeps all that's in its journal,
@@ -99,21 +130,25 @@ These are proved, each of one part of one node, for every input and state:
   is known to be dead.
 
 That a new group has no piece from an earlier one is checked at run time, and the program would stop
-if it had. The proof that no piece moves to a second group rests on that check.
+if it had. The proof that no piece moves to a second group rests on that check. It's also checked at run
+time that a retry only starts for an input that's waiting for one.
 
 The proofs stop where the parts are put together. That a node hands each letter and alarm to the
 right part and acts on the answer (src/role.stet, src/process.stet) is only tested, apart from the
 steps that turn letters into packets. So are which node a letter goes to, what a stage makes of a
 text, a join's keys and joined texts, when it closes a group, that a replay makes the same pieces
-after the first, and that every run comes to an end.
+after the first, that timeouts and retries come on the right ticks, which outputs a dead letter lists,
+and that every run comes to an end.
 
 So it's only tested that the nodes keep the rules in NOTES.md *together*. The tests run random
-pipelines of every operation, with random networks and deaths, and check each history twice:
-- src/audit.tests works out the families without trusting the trackers, for rules 1 to 4 and 6. If a
+pipelines of every operation, with random networks, deaths and retry policies, and check each
+history twice:
+- src/audit.tests works out the families without trusting the trackers, for every rule but 5. If a
   replay is blamed on a report or a message that didn't get through, it must really have been dropped.
   No tracker may ask after a message twice.
 - src/ledger.tests follows a plain model of the stages, for rule 5. No output is written twice, and
-  all of an input's outputs are written by the time that it's acknowledged.
+  all of an input's outputs are written by the time that it's acknowledged. It also works out which
+  messages should fail, and what the dead letters should list.
 
 One more test delays packets past the news of their sender's death, which the simulated network never
 does, and allows the extra replays that this causes. Reading a scenario, drawing the trees and the
