@@ -383,6 +383,7 @@ test "the failing runs reach every kind of retry, among joins and deaths" {
 // The simulated network always delivers a node's last packets before the news of its restart. The
 // nodes mustn't need that for anything but rule 3, so this holds some packets back for much longer.
 test "the rules hold even if a packet is overtaken by the news of its sender's death" (seed: Int) {
+  set_time_limit(120s)
   scenario = each(random_scenario(seed), failing_scenario(seed))
   var world = World.new(scenario, seed)
   while world.advance() is some(happening) {
