@@ -1,9 +1,17 @@
 # Notes
 
 ## Open questions about the spec
-None. The owner has accepted these five answers as they stand.
+- **Is a replay's copy of a first message a duplicate?** Here it isn't. The ticket has a `unique` stage
+  drop "every later one", but if the first copy's child was lost or failed, the input would then be
+  acknowledged with its output missing, against rule 5. So the copy counts as the same message, and is
+  passed on again. It's shown as `finished`, and its outputs are still written only once.
+- **Should an input that's set aside give up its keys?** Here it doesn't, since a stage "remembers
+  their keys for the whole run". So if the first message with a key fails further on for good, that
+  key has no output, though the inputs of its duplicates are acknowledged. The dead letter is the only
+  sign. The alternative is for a duplicate to wait on the first, which would hold up its input.
 
 ### Settled
+The owner has accepted these five answers as they stand.
 - **What happens when one input of a join is replayed, and its partners aren't?** Their messages
   won't come again, and grouping it with others would double an output. So a join saves each group
   on its worker's disk, and rebuilds the same joined message for a member that comes back. That copy
@@ -42,6 +50,8 @@ None. The owner has accepted these five answers as they stand.
    out, whoever dies and however packets are repeated or reordered.
 9. A retry waits out its whole backoff, whoever dies. A replay for a death never waits, and uses up
    no retries.
+10. If a `unique` stage is the only one that sends to the output, and sends there once, no two final
+    outputs have the same key, for any number of workers, any network and any deaths.
 
 ## Other rules that a user would notice
 - Two outputs with the same text are both written, if they come from different inputs, different
@@ -55,8 +65,13 @@ None. The owner has accepted these five answers as they stand.
   is lost with it.
 - A restarted node tells every other node, so many deaths in a large cluster take many packets. It
   tells the trackers last, one round trip after the other nodes.
-- A worker's disk always survives its death.
-- `split` keeps empty parts. If a text doesn't contain a join's `by` text, all of it is the key.
+- A worker's disk always survives its death. It holds the joins' groups and the `unique` stages' keys.
+- `split` keeps empty parts. If a text doesn't contain the `by` text of a join or of a `unique`, all of
+  it is the key.
+- A message goes to the same worker at a `unique` stage as at a join with that name and that key.
+- The first message with a key is the one that the `unique` stage processes first, even if its attempt
+  has ended by then. One that's lost before it's processed doesn't count. Every replay gets the same
+  answer, in whatever order its messages come.
 - The spaces around an input are trimmed, and an input may be empty. For that and for `words`, only
   ASCII's spaces count.
 - A setting may be given only once. Each number of ticks in a scenario is at most 1,000,000,000.
@@ -68,4 +83,4 @@ None. The owner has accepted these five answers as they stand.
 - An input whose attempts all timed out is set aside even if all its outputs were written.
 - A set-aside input's message may stay at a join for ever. That input doesn't count as left waiting.
 - An input contributed to all that was made from a group that it's in, through any later splits and
-  joins.
+  joins. A duplicate contributes to nothing.
