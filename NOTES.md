@@ -36,7 +36,7 @@ The owner has accepted these five answers as they stand.
    attempt with a failed message is never acknowledged.
 2. An input whose descendant was lost is replayed, unless that attempt has already ended. Losing a
    joined message replays every input that it descends from. For a copy that a replay rebuilt, see
-   the first question.
+   the first settled question.
 3. No other input is replayed, unless its attempt failed or timed out, its tracker died, or a report
    on it died with a worker.
 4. Reports from an earlier attempt never complete a later one.

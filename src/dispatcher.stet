@@ -27,14 +27,18 @@ pub fn Dispatcher.address(
   Message { id: MessageId { maker: @maker, holder, serial: @last_serial }, families, payload }
 }
 
-// A join's key always goes to the same worker, which has its journal. Otherwise they take turns.
+// At a join or a `unique`, a key always goes to the same worker, which has it on disk. Otherwise
+// they take turns.
 fn route(payload: Payload, serial: Size, pipeline: Pipeline) -> Node {
   :stage(index) = payload.target else return :sink
   stage = pipeline.stages[index]
   turn = match stage.operation {
     :transform(_) | :check(_) => serial - 1
-    :join(rule) => Int(fnv.hash_32("{stage.name} {rule.key(payload.text)}"))
+    :join(rule) => hash(stage.name, rule.key(payload.text))
+    :unique => hash(stage.name, payload.text)
   }
 
   :worker(turn % pipeline.workers)
 }
+
+fn hash(stage_name: Str, key: Str) -> Int { Int(fnv.hash_32("{stage_name} {key}")) }

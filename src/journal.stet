@@ -1,5 +1,5 @@
-// The groups that a worker has joined. This is all that a worker keeps on disk. Without it, a
-// replayed message could be grouped with new partners, and reach the outputs a second time.
+// The groups that a worker has joined. It keeps them on disk. Without that, a replayed message
+// could be grouped with new partners, and reach the outputs a second time.
 import ./protocol { Piece }
 
 pub type Journal {

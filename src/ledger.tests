@@ -1,7 +1,7 @@
 // Checks rule 5, the failures and the dead letters on a run's history, with a plain model of the
 // stages as README.md describes them. It works out by itself which messages are copies of each
-// other and what each has to become, and doesn't believe the pieces that messages carry, or a
-// join's journal.
+// other and what each has to become, and doesn't believe the pieces that messages carry, or what a
+// worker has on disk.
 import ./dead_letters { DeadLetter }
 import ./genealogy { Genealogy }
 import ./joiner { JoinRule }
@@ -26,6 +26,8 @@ type Ledger {
   waiting_since: Map<MessageId, Int> = Map(),
   highest_attempt: Map<MessageId, Int> = Map(),
   written: List<Size> = [],
+  keys_seen: Set<(Size, Text)> = Set(),  // By the position of the `unique` stage.
+  duplicates: Set<Size> = Set(),
 }
 
 pub fn check_outputs(scenario: Scenario, run: Run) {
@@ -82,6 +84,8 @@ fn Ledger.follow(edit self, step: Step, now: Int) {
     expect step.finished.size == 1 and step.outcome is not :joined | :written
   }
 
+  expect (step.outcome == :duplicate) == @duplicates.has(parents[0])
+
   // The next acknowledgment shows whether a join was right to leave out its copy.
   children = @items[parents[0]].children else panic("it has been processed")
   @identify(step.created, if step.outcome == :already_joined { [] } else { children })
@@ -107,7 +111,12 @@ fn Ledger.process(edit self, parents: [Size], step: Step, now: Int) {
     :stage(index) => {
       stage = @scenario.pipeline.stages[index]
       waited = step.finished.map(message => now - (@waiting_since.get(message.id) else now)).max()
-      for text in results(stage.operation, texts, waited else panic("a step has a message")) {
+      if stage.operation is :unique and not @keys_seen.add((index, texts[0])) {
+        @duplicates.add(parents[0])
+      }
+
+      made = results(stage.operation, texts, waited else panic("a step has a message"))
+      for text in if @duplicates.has(parents[0]) { [] } else { made } {
         for target in stage.next {
           children.push(@items.size)
           @items.push(Item { target, text })
@@ -159,7 +168,7 @@ fn results(operation: Operation, texts: [Text], waited: Int) -> List<Text> {
       expect texts.size == 1
       transformed(transform, texts[0])
     }
-    :check(_) => {
+    :check(_) | :unique => {
       expect texts.size == 1
       texts
     }

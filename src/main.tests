@@ -488,3 +488,226 @@ test "one input is set aside, and another is left waiting" with scenarios {
     expect run_command("", input) == CommandResult { exit_code: 1, stdout }
   })
 }
+
+test "a unique stage drops a text that it has seen, in the same input or in another"
+    with scenarios {
+  input = """
+    workers 1
+    trackers 1
+    delay 1..1
+    stage cut words
+    stage once unique
+    input tea jam tea
+    input Tea jam
+    """
+  stdout = """
+    Input 1
+      attempt 1, from tick 0 on tracker 1: acknowledged at tick 8
+      └─ #1 cut "tea jam tea" on worker 1: finished at tick 2
+         ├─ #3 once "tea" on worker 1: finished at tick 4
+         │  └─ #8 output "tea": written at tick 5
+         ├─ #4 once "jam" on worker 1: finished at tick 5
+         │  └─ #9 output "jam": written at tick 6
+         └─ #5 once "tea" on worker 1: dropped as a duplicate at tick 6
+
+    Input 2
+      attempt 1, from tick 1 on tracker 1: acknowledged at tick 10
+      └─ #2 cut "Tea jam" on worker 1: finished at tick 3
+         ├─ #6 once "Tea" on worker 1: finished at tick 7
+         │  └─ #10 output "Tea": written at tick 8
+         └─ #7 once "jam" on worker 1: dropped as a duplicate at tick 8
+
+    Deaths and replays
+      none
+
+    Final outputs
+      "tea"
+      "jam"
+      "Tea"
+
+    2 of 2 inputs acknowledged, 0 replays, 3 outputs
+    48 packets sent, 0 dropped, 0 repeated
+
+    """
+  with_tool(() => { expect run_command("", input) == CommandResult { stdout } })
+}
+
+test "each unique stage has its own keys, and the empty text is one" with scenarios {
+  input = """
+    workers 1
+    trackers 1
+    delay 1..1
+    stage raw unique
+    stage small lower
+    stage again unique
+    input Tea
+    input tea
+    input
+    input
+    """
+  stdout = """
+    Input 1
+      attempt 1, from tick 0 on tracker 1: acknowledged at tick 12
+      └─ #1 raw "Tea" on worker 1: finished at tick 2
+         └─ #4 small "Tea" on worker 1: finished at tick 5
+            └─ #8 again "tea" on worker 1: finished at tick 9
+               └─ #11 output "tea": written at tick 10
+
+    Input 2
+      attempt 1, from tick 1 on tracker 1: acknowledged at tick 12
+      └─ #2 raw "tea" on worker 1: finished at tick 3
+         └─ #6 small "tea" on worker 1: finished at tick 7
+            └─ #9 again "tea" on worker 1: dropped as a duplicate at tick 10
+
+    Input 3
+      attempt 1, from tick 2 on tracker 1: acknowledged at tick 14
+      └─ #3 raw "" on worker 1: finished at tick 4
+         └─ #7 small "" on worker 1: finished at tick 8
+            └─ #10 again "" on worker 1: finished at tick 11
+               └─ #12 output "": written at tick 12
+
+    Input 4
+      attempt 1, from tick 3 on tracker 1: acknowledged at tick 8
+      └─ #5 raw "" on worker 1: dropped as a duplicate at tick 6
+
+    Deaths and replays
+      none
+
+    Final outputs
+      "tea"
+      ""
+
+    4 of 4 inputs acknowledged, 0 replays, 2 outputs
+    64 packets sent, 0 dropped, 0 repeated
+
+    """
+  with_tool(() => { expect run_command("", input) == CommandResult { stdout } })
+}
+
+test "a unique stage remembers its keys when its worker dies" with scenarios {
+  input = """
+    workers 1
+    trackers 1
+    delay 1..1
+    spacing 20
+    stage once unique
+    input tea
+    input tea
+    kill worker 1 at 10
+    """
+  stdout = """
+    Input 1
+      attempt 1, from tick 0 on tracker 1: acknowledged at tick 5
+      └─ #1 once "tea" on worker 1: finished at tick 2
+         └─ #2 output "tea": written at tick 3
+
+    Input 2
+      attempt 1, from tick 20 on tracker 1: acknowledged at tick 24
+      └─ #3 once "tea" on worker 1: dropped as a duplicate at tick 22
+
+    Deaths and replays
+      tick 10: worker 1 died
+      tick 12: worker 1 restarted
+
+    Final outputs
+      "tea"
+
+    2 of 2 inputs acknowledged, 0 replays, 1 output
+    26 packets sent, 0 dropped, 0 repeated
+
+    """
+  with_tool(() => { expect run_command("", input) == CommandResult { stdout } })
+}
+
+test "a duplicate doesn't count toward a later join" with scenarios {
+  input = """
+    workers 1
+    trackers 1
+    delay 1..1
+    stage once unique
+    stage pair join 2
+    input a
+    input a
+    input b
+    """
+  stdout = """
+    Input 1
+      attempt 1, from tick 0 on tracker 1: acknowledged at tick 9
+      └─ #1 once "a" on worker 1: finished at tick 2
+         └─ #4 pair "a" on worker 1: joined at tick 6
+            └─ #6 output "a+b" (shared with input 3): written at tick 7
+
+    Input 2
+      attempt 1, from tick 1 on tracker 1: acknowledged at tick 5
+      └─ #2 once "a" on worker 1: dropped as a duplicate at tick 3
+
+    Input 3
+      attempt 1, from tick 2 on tracker 1: acknowledged at tick 9
+      └─ #3 once "b" on worker 1: finished at tick 4
+         └─ #5 pair "b" on worker 1: joined at tick 6
+            └─ #6 output "a+b" (shared with input 1): written at tick 7
+
+    Deaths and replays
+      none
+
+    Final outputs
+      "a+b"
+
+    3 of 3 inputs acknowledged, 0 replays, 1 output
+    38 packets sent, 0 dropped, 0 repeated
+
+    """
+  with_tool(() => { expect run_command("", input) == CommandResult { stdout } })
+}
+
+test "a duplicate contributes to no output in the dead letters" with scenarios {
+  input = """
+    workers 1
+    trackers 1
+    delay 1..1
+    retries 0
+    stage cut words -> once check
+    stage once unique -> output
+    stage check fail bad -> sieve
+    stage sieve keep none
+    input tea
+    input tea bad
+    """
+  stdout = """
+    Input 1
+      attempt 1, from tick 0 on tracker 1: acknowledged at tick 12
+      └─ #1 cut "tea" on worker 1: finished at tick 2
+         ├─ #3 once "tea" on worker 1: finished at tick 4
+         │  └─ #9 output "tea": written at tick 5
+         └─ #4 check "tea" on worker 1: finished at tick 5
+            └─ #10 sieve "tea" on worker 1: finished at tick 10
+
+    Input 2
+      attempt 1, from tick 1 on tracker 1: failed at tick 11
+      └─ #2 cut "tea bad" on worker 1: finished at tick 3
+         ├─ #5 once "tea" on worker 1: dropped as a duplicate at tick 6
+         ├─ #6 check "tea" on worker 1: finished at tick 7
+         │  └─ #11 sieve "tea" on worker 1: finished at tick 11
+         ├─ #7 once "bad" on worker 1: finished at tick 8
+         │  └─ #12 output "bad": written at tick 9
+         └─ #8 check "bad" on worker 1: FAILED at tick 9
+
+    Deaths and replays
+      tick 11: input 2 set aside, as #8 failed at check
+
+    Final outputs
+      "tea"
+      "bad"
+
+    Dead letters
+      input 2 "tea bad"
+        wrote "bad"
+
+    1 of 2 inputs acknowledged, 0 replays, 2 outputs, 1 set aside
+    56 packets sent, 0 dropped, 0 repeated
+
+    """
+  with_tool(() => {
+    expect run_command("", input) == CommandResult { exit_code: 4, stdout }
+  })
+}

@@ -129,12 +129,13 @@ fn read_operation(words: [Text]) -> (Operation, [Text]) {
     ["prefix", text, ..] => (:transform(:prefix(text)), words[2..])
     ["keep", text, ..] => (:transform(:keep(text)), words[2..])
     ["drop", text, ..] => (:transform(:drop(text)), words[2..])
+    ["unique", ..] => (:unique, words[1..])
     ["fail", text, "first", count, ..] =>
       (:check(FailRule { text, first: read_attempt_count(count) }), words[4..])
     ["fail", text, ..] => (:check(FailRule { text }), words[2..])
     ["join", size, ..] => read_join(size, words[2..])
     else => fail expected(
-      "words, upper, lower, split TEXT, prefix TEXT, keep TEXT, drop TEXT, fail TEXT or join N"
+      "words, upper, lower, split TEXT, prefix TEXT, keep TEXT, drop TEXT, unique, fail TEXT or join N"
     )
   }
 }

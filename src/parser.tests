@@ -47,6 +47,7 @@ test operation {
   "prefix 'a '"              => :transform(:prefix("a "))
   "keep a"                   => :transform(:keep("a"))
   "drop a"                   => :transform(:drop("a"))
+  "unique"                   => :unique
   "fail first"               => :check(FailRule { text: "first", first: none })
   "fail a first 1 -> output" => :check(FailRule { text: "a", first: 1 })
   "join 3"                   => :join(JoinRule { size: 3, key_end: none, wait: none })
@@ -97,7 +98,7 @@ test complaint {
   "stage output upper"       => "the name 'output' is taken"
   "stage s split ''"         => "expected a separator that isn't empty"
   "stage s split 'a"         => "expected a closing quote"
-  "stage s split"            => "expected words, upper, lower, split TEXT, prefix TEXT, keep TEXT, drop TEXT, fail TEXT or join N"
+  "stage s split"            => "expected words, upper, lower, split TEXT, prefix TEXT, keep TEXT, drop TEXT, unique, fail TEXT or join N"
   "stage s fail a first 0"   => "expected at least 1 attempt"
   "stage s fail a first"     => "expected the end of the line, or '->' and where to send to"
   "stage s join 1"           => "expected a join of at least 2"

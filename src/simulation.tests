@@ -144,8 +144,8 @@ test "losing a joined message replays both of its inputs" {
   expect result.replayed_inputs() == [0, 1] and result.texts() == ["ANN:JAM+ANN:TEA"]
 }
 
-// This is the first question in NOTES.md. The first input is replayed for its tracker's death, and
-// its copy of the joined message is lost after the second input has been acknowledged.
+// This is the first settled question in NOTES.md. The first input is replayed for its tracker's
+// death, and its copy of the joined message is lost after the second input has been acknowledged.
 test "losing a rebuilt copy of a joined message doesn't replay a partner that has had its own" {
   result = checked_run(Scenario {
     pipeline: Pipeline {
@@ -235,6 +235,34 @@ fn packets_with_idle_deaths(count: Size) -> Int {
 
 test "an idle worker's death only costs a notice to each other node, and a receipt" {
   expect packets_with_idle_deaths(10) == packets_with_idle_deaths(0) + 10 * 6 * 2
+}
+
+fn unique_then(operation: Operation, inputs: [Text]) -> Scenario {
+  Scenario { pipeline: chain([:unique, operation]), inputs, network: steady }
+}
+
+// This is the first open question in NOTES.md.
+test "a retry of the first message with a key isn't dropped as its own duplicate" {
+  result = checked_run(unique_then(:check(FailRule { text: "a", first: 1 }), ["a", "a"]))
+  expect result.texts() == ["a"] and result.acknowledged_count() == 2
+}
+
+test "whichever node dies, and whenever, a repeated text is written exactly once" {
+  kill = Kill { node: each(Node.worker(each(0..3)), Node.tracker(each(0..2))), tick: each(0..12) }
+  result =
+    checked_run(Scenario { ..unique_then(:transform(:upper), ["a", "b", "a"]), kills: [kill] })
+  expect result.texts() == ["A", "B"] and result.acknowledged_count() == 3
+}
+
+// This is the second open question in NOTES.md.
+test "an input that's set aside keeps its key" {
+  result = checked_run(Scenario {
+    ..unique_then(:check(FailRule { text: "a", first: 3 }), ["a", "a"]),
+    spacing: 100,
+  })
+
+  expect result.situations().last() == "duplicate"
+  expect result.texts() == [] and result.acknowledged_count() == 1
 }
 
 fn random_operation(edit rng: random.Rng) -> Operation {

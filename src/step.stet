@@ -9,6 +9,7 @@ pub type Outcome =
   | joined
   | rebuilt
   | already_joined
+  | duplicate
   | written
   | already_written
   | failed

@@ -10,6 +10,7 @@ table verb(outcome: Outcome) -> Str {
   :joined          => "joined"
   :rebuilt         => "had its join rebuilt"
   :already_joined  => "found its join already rebuilt"
+  :duplicate       => "dropped as a duplicate"
   :written         => "written"
   :already_written => "skipped as a repeat"
   :failed          => "FAILED"

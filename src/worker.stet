@@ -1,4 +1,5 @@
 // A worker queues the messages that it's sent, and runs them through their stages one at a time.
+import ./deduplicator { Deduplicator }
 import ./dispatcher { Dispatcher }
 import ./inbox { Inbox }
 import ./joiner { Deadline, Joined, Joiner }
@@ -12,6 +13,7 @@ pub type Worker {
   pub inbox: Inbox = Inbox.new(),
   queue: Deque<Message> = Deque(),
   joiner: Joiner = Joiner.new(),
+  deduplicator: Deduplicator = Deduplicator.new(),
   dispatcher: Dispatcher,
 }
   claim every method { @joiner.journal.keeps(old @joiner.journal) }
@@ -23,12 +25,13 @@ pub fn Worker.new(life: Life) -> Worker {
   Worker { node: life.node, dispatcher: Dispatcher.new(life) }
 }
 
-// Only the joins' journal outlives a death.
+// Only the joins' journal and the keys of the `unique` stages outlive a death.
 pub fn Worker.restart(edit self, life: Life) {
   claim @joiner.knows_only(old @joiner.journal)
   claim identical(self, Worker {
     node: old @node,
     joiner: @joiner,
+    deduplicator: old @deduplicator,
     dispatcher: Dispatcher.new(life),
   })
 
@@ -88,7 +91,9 @@ pub fn Worker.work(edit self, pipeline: Pipeline, roster: Roster) -> Progress? {
       :stepped(Step.new(:transformed, [message], children, edit @dispatcher, pipeline, roster))
     }
     :check(rule) if rule.rejects(message) => :stepped(Step.childless(:failed, message))
-    :check(_) => {
+    :unique if not @deduplicator.admit(message.payload, index) =>
+      :stepped(Step.childless(:duplicate, message))
+    :check(_) | :unique => {
       children = stage.children(message.payload.piece, [message.payload.text])
       :stepped(Step.new(:transformed, [message], children, edit @dispatcher, pipeline, roster))
     }
