@@ -35,7 +35,7 @@ fn route(payload: Payload, serial: Size, pipeline: Pipeline) -> Node {
   turn = match stage.operation {
     :transform(_) | :check(_) => serial - 1
     :join(rule) => hash(stage.name, rule.key(payload.text))
-    :unique => hash(stage.name, payload.text)
+    :unique(rule) => hash(stage.name, rule.key(payload.text))
   }
 
   :worker(turn % pipeline.workers)

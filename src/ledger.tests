@@ -3,6 +3,7 @@
 // other and what each has to become, and doesn't believe the pieces that messages carry, or what a
 // worker has on disk.
 import ./dead_letters { DeadLetter }
+import ./deduplicator { UniqueRule }
 import ./genealogy { Genealogy }
 import ./joiner { JoinRule }
 import ./pipeline { Operation, Transform }
@@ -111,7 +112,8 @@ fn Ledger.process(edit self, parents: [Size], step: Step, now: Int) {
     :stage(index) => {
       stage = @scenario.pipeline.stages[index]
       waited = step.finished.map(message => now - (@waiting_since.get(message.id) else now)).max()
-      if stage.operation is :unique and not @keys_seen.add((index, texts[0])) {
+      if stage.operation is :unique(rule)
+          and not @keys_seen.add((index, unique_key(rule, texts[0]))) {
         @duplicates.add(parents[0])
       }
 
@@ -168,7 +170,7 @@ fn results(operation: Operation, texts: [Text], waited: Int) -> List<Text> {
       expect texts.size == 1
       transformed(transform, texts[0])
     }
-    :check(_) | :unique => {
+    :check(_) | :unique(_) => {
       expect texts.size == 1
       texts
     }
@@ -183,6 +185,10 @@ fn results(operation: Operation, texts: [Text], waited: Int) -> List<Text> {
 
 fn key(rule: JoinRule, text: Str) -> Text {
   if rule.key_end is some(end) { text[..text.find_bytes(end) else text.size] } else { "" }
+}
+
+fn unique_key(rule: UniqueRule, text: Str) -> Text {
+  if rule.key_end is some(end) { parts(text, end)[0] } else { text }
 }
 
 // This only knows ASCII, and no space but ' '.

@@ -164,6 +164,8 @@ test "a scenario that can't be read gives exit code 2" with scenarios {
     expect run_command("", input: "\nloss 100%") == refusal("line 2: expected 0% to 99%")
     expect run_command("", input: "stage call fail x\nretries 1\ntimeout 0\ninput x\n")
       == refusal("line 3: expected 1 to 1000000000 ticks")
+    expect run_command("", input: "stage cut words\nstage once unique by \"\"\ninput tea\n")
+      == refusal("line 2: expected a separator that isn't empty")
   })
 }
 
@@ -710,4 +712,102 @@ test "a duplicate contributes to no output in the dead letters" with scenarios {
   with_tool(() => {
     expect run_command("", input) == CommandResult { exit_code: 4, stdout }
   })
+}
+
+test "a unique stage can go by the start of each text, on the worker for that key" with scenarios {
+  input = """
+    workers 3
+    trackers 1
+    delay 1..1
+    spacing 2
+    stage once unique by :
+    stage loud upper
+    input ann:tea
+    input dee:jam
+    input ann:oil:x
+    input dee
+    input fay:tea
+    """
+  stdout = """
+    Input 1
+      attempt 1, from tick 0 on tracker 1: acknowledged at tick 7
+      └─ #1 once "ann:tea" on worker 1: finished at tick 2
+         └─ #3 loud "ann:tea" on worker 1: finished at tick 4
+            └─ #6 output "ANN:TEA": written at tick 5
+
+    Input 2
+      attempt 1, from tick 2 on tracker 1: acknowledged at tick 10
+      └─ #2 once "dee:jam" on worker 2: finished at tick 4
+         └─ #5 loud "dee:jam" on worker 1: finished at tick 7
+            └─ #8 output "DEE:JAM": written at tick 8
+
+    Input 3
+      attempt 1, from tick 4 on tracker 1: acknowledged at tick 8
+      └─ #4 once "ann:oil:x" on worker 1: dropped as a duplicate at tick 6
+
+    Input 4
+      attempt 1, from tick 6 on tracker 1: acknowledged at tick 10
+      └─ #7 once "dee" on worker 2: dropped as a duplicate at tick 8
+
+    Input 5
+      attempt 1, from tick 8 on tracker 1: acknowledged at tick 15
+      └─ #9 once "fay:tea" on worker 3: finished at tick 10
+         └─ #10 loud "fay:tea" on worker 1: finished at tick 12
+            └─ #11 output "FAY:TEA": written at tick 13
+
+    Deaths and replays
+      none
+
+    Final outputs
+      "ANN:TEA"
+      "DEE:JAM"
+      "FAY:TEA"
+
+    5 of 5 inputs acknowledged, 0 replays, 3 outputs
+    64 packets sent, 0 dropped, 0 repeated
+
+    """
+  with_tool(() => { expect run_command("", input) == CommandResult { stdout } })
+}
+
+test "the first with a key is the one that's processed first, and not the earliest input"
+    with scenarios {
+  input = """
+    workers 1
+    trackers 1
+    delay 1..1
+    backoff 600000000
+    stage call fail slow first 2
+    stage once unique by :
+    input k:slow
+    input k:quick
+    """
+  stdout = """
+    Input 1
+      attempt 1, from tick 0 on tracker 1: failed at tick 4
+      └─ #1 call "k:slow" on worker 1: FAILED at tick 2
+      attempt 2, from tick 600000004 on tracker 1: failed at tick 600000008
+      └─ #5 call "k:slow" on worker 1: FAILED at tick 600000006
+      attempt 3, from tick 1600000008 on tracker 1: acknowledged at tick 1600000014
+      └─ #6 call "k:slow" on worker 1: finished at tick 1600000010
+         └─ #7 once "k:slow" on worker 1: dropped as a duplicate at tick 1600000012
+
+    Input 2
+      attempt 1, from tick 1 on tracker 1: acknowledged at tick 8
+      └─ #2 call "k:quick" on worker 1: finished at tick 3
+         └─ #3 once "k:quick" on worker 1: finished at tick 5
+            └─ #4 output "k:quick": written at tick 6
+
+    Deaths and replays
+      tick 600000004: input 1 replayed, as #1 failed at call
+      tick 1600000008: input 1 replayed, as #5 failed at call
+
+    Final outputs
+      "k:quick"
+
+    2 of 2 inputs acknowledged, 2 replays, 1 output
+    44 packets sent, 0 dropped, 0 repeated
+
+    """
+  with_tool(() => { expect run_command("", input) == CommandResult { stdout } })
 }

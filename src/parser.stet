@@ -1,5 +1,6 @@
 // Reads a scenario, which has one instruction on each line. README.md lists them.
 import shlex
+import ./deduplicator { UniqueRule }
 import ./joiner { GroupSize, JoinRule }
 import ./network { Delay, Network, Percent, Ticks }
 import ./pipeline {
@@ -129,7 +130,9 @@ fn read_operation(words: [Text]) -> (Operation, [Text]) {
     ["prefix", text, ..] => (:transform(:prefix(text)), words[2..])
     ["keep", text, ..] => (:transform(:keep(text)), words[2..])
     ["drop", text, ..] => (:transform(:drop(text)), words[2..])
-    ["unique", ..] => (:unique, words[1..])
+    ["unique", "by", text, ..] =>
+      (:unique(UniqueRule { key_end: read_separator(text) }), words[3..])
+    ["unique", ..] => (:unique(UniqueRule {}), words[1..])
     ["fail", text, "first", count, ..] =>
       (:check(FailRule { text, first: read_attempt_count(count) }), words[4..])
     ["fail", text, ..] => (:check(FailRule { text }), words[2..])

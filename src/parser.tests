@@ -47,7 +47,8 @@ test operation {
   "prefix 'a '"              => :transform(:prefix("a "))
   "keep a"                   => :transform(:keep("a"))
   "drop a"                   => :transform(:drop("a"))
-  "unique"                   => :unique
+  "unique"                   => :unique(UniqueRule { key_end: none })
+  "unique by ': ' -> output" => :unique(UniqueRule { key_end: ": " })
   "fail first"               => :check(FailRule { text: "first", first: none })
   "fail a first 1 -> output" => :check(FailRule { text: "a", first: 1 })
   "join 3"                   => :join(JoinRule { size: 3, key_end: none, wait: none })
@@ -101,6 +102,9 @@ test complaint {
   "stage s split"            => "expected words, upper, lower, split TEXT, prefix TEXT, keep TEXT, drop TEXT, unique, fail TEXT or join N"
   "stage s fail a first 0"   => "expected at least 1 attempt"
   "stage s fail a first"     => "expected the end of the line, or '->' and where to send to"
+  "stage s unique by ''"     => "expected a separator that isn't empty"
+  "stage s unique by"        => "expected the end of the line, or '->' and where to send to"
+  "stage s unique by a by b" => "expected the end of the line, or '->' and where to send to"
   "stage s join 1"           => "expected a join of at least 2"
   "stage s upper ->"         => "expected the end of the line, or '->' and where to send to"
   "stage s join 2 by a by b" => "expected the end of the line, or '->' and where to send to"

@@ -1,5 +1,6 @@
 // The stages that the user describes, and what each does to a message's text.
 import unicode
+import ./deduplicator { UniqueRule }
 import ./joiner { JoinRule }
 import ./protocol { Message, Node, Payload, Piece, Target }
 import ./retry { RetryPolicy }
@@ -28,7 +29,7 @@ pub fn Pipeline.nodes(self) -> List<Node> {
 
 // Each result of a stage goes to all of `next`.
 pub data Stage { name: Text, operation: Operation, next: List<Target> }
-pub type Operation = transform(Transform) | join(JoinRule) | check(FailRule) | unique
+pub type Operation = transform(Transform) | join(JoinRule) | check(FailRule) | unique(UniqueRule)
 
 pub type AttemptCount = Int where it >= 1
 

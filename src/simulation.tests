@@ -1,4 +1,5 @@
 import ./audit { Wire, check_rules }
+import ./deduplicator { UniqueRule }
 import ./joiner { JoinRule }
 import ./ledger { check_outputs }
 import ./network { Delay, Network }
@@ -238,7 +239,7 @@ test "an idle worker's death only costs a notice to each other node, and a recei
 }
 
 fn unique_then(operation: Operation, inputs: [Text]) -> Scenario {
-  Scenario { pipeline: chain([:unique, operation]), inputs, network: steady }
+  Scenario { pipeline: chain([:unique(UniqueRule {}), operation]), inputs, network: steady }
 }
 
 // This is the first open question in NOTES.md.
@@ -252,6 +253,30 @@ test "whichever node dies, and whenever, a repeated text is written exactly once
   result =
     checked_run(Scenario { ..unique_then(:transform(:upper), ["a", "b", "a"]), kills: [kill] })
   expect result.texts() == ["A", "B"] and result.acknowledged_count() == 3
+}
+
+// The network's delays reorder the two words, differently in each attempt.
+test "a retry passes on the same message as before, even if its duplicate now comes first" (
+  seed: Int,
+) {
+  result = checked_run(
+    Scenario {
+      pipeline: chain([
+        :transform(:words),
+        :unique(UniqueRule { key_end: ":" }),
+        :check(FailRule { text: "k", first: 2 }),
+      ]),
+      inputs: ["k:1 k:2"],
+    },
+    seed,
+  )
+
+  passed = result.history.filter_map(entry => match entry.event {
+    :stepped(step) if step.outcome == :failed => copy step.finished[0].payload.text
+    else => none
+  })
+
+  expect passed.size == 2 and passed.all(text => result.texts() == [text])
 }
 
 // This is the second open question in NOTES.md.

@@ -91,9 +91,9 @@ pub fn Worker.work(edit self, pipeline: Pipeline, roster: Roster) -> Progress? {
       :stepped(Step.new(:transformed, [message], children, edit @dispatcher, pipeline, roster))
     }
     :check(rule) if rule.rejects(message) => :stepped(Step.childless(:failed, message))
-    :unique if not @deduplicator.admit(message.payload, index) =>
+    :unique(rule) if not @deduplicator.admit(message.payload, index, rule) =>
       :stepped(Step.childless(:duplicate, message))
-    :check(_) | :unique => {
+    :check(_) | :unique(_) => {
       children = stage.children(message.payload.piece, [message.payload.text])
       :stepped(Step.new(:transformed, [message], children, edit @dispatcher, pipeline, roster))
     }
