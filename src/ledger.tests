@@ -1,7 +1,7 @@
-// Checks rule 5, the failures and the dead letters on a run's history, with a plain model of the
-// stages as README.md describes them. It works out by itself which messages are copies of each
-// other and what each has to become, and doesn't believe the pieces that messages carry, or what a
-// worker has on disk.
+// Checks rules 5 and 10, the failures and the dead letters on a run's history, with a plain model
+// of the stages as README.md describes them. It works out by itself which messages are copies of
+// each other and what each has to become, and doesn't believe the pieces that messages carry, or
+// what a worker has on disk.
 import ./dead_letters { DeadLetter }
 import ./deduplicator { UniqueRule }
 import ./genealogy { Genealogy }
@@ -55,6 +55,15 @@ pub fn check_outputs(scenario: Scenario, run: Run) {
   expect dead_letters.list(run, Genealogy.of(run.history))
     == set_aside.sorted().map(input => ledger.dead_letter(input))
   ledger.check_left_waiting(ledger.waiting_since.keys().filter(id => not dead.has(id.holder)))
+
+  // Rule 10 goes by the outputs alone, and not by the model.
+  exits = scenario.pipeline.stages.filter(stage => stage.next.has(:output))
+  if exits is [last]
+      and last.operation is :unique(rule)
+      and last.next.count(next => next == :output) == 1 {
+    keys = run.outputs.map(output => unique_key(rule, output.text))
+    expect Set.of(keys).size == keys.size
+  }
 }
 
 // These messages have to be copies of these items.

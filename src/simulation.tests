@@ -3,8 +3,8 @@ import ./deduplicator { UniqueRule }
 import ./joiner { JoinRule }
 import ./ledger { check_outputs }
 import ./network { Delay, Network }
-import ./pipeline { FailRule, Operation, Pipeline, Stage, Transform }
-import ./protocol { Target }
+import ./pipeline { FailRule, Operation, Pipeline, Separator, Stage, Transform }
+import ./protocol { Piece, Target }
 import ./retry { RetryPolicy }
 import ./samples { chain }
 import ./scenario { Kill }
@@ -366,6 +366,42 @@ test "whatever dies, fails or times out, any pipeline keeps the rules" (seed: In
   _ = checked_run(failing_scenario(seed), seed)
 }
 
+fn random_unique(edit rng: random.Rng) -> Operation {
+  key_ends: List<Separator?> = [none, none, ":", "+", " "]
+  :unique(UniqueRule { key_end: key_ends[rng.below(key_ends.size)] })
+}
+
+// Either of those, with `unique` in place of some more of the transforms. Half the time, all that
+// went to the output goes through one last `unique`, as rule 10 has it.
+fn deduplicating_scenario(seed: Int) -> Scenario {
+  var rng = random.new(seed +% 1)
+  var scenario = if rng.chance(0.5) { random_scenario(seed) } else { failing_scenario(seed) }
+  var stages = copy scenario.pipeline.stages[..]
+  for edit stage in stages {
+    if stage.operation is :transform(_) and rng.chance(0.5) {
+      stage.operation = random_unique(edit rng)
+    }
+  }
+
+  if rng.chance(0.5) {
+    last = Target.stage(stages.size)
+    for edit stage in stages {
+      stage.next = stage.next.map(target => if target == :output { last } else { target })
+    }
+
+    stages.push(Stage { name: "last", operation: random_unique(edit rng), next: [:output] })
+  }
+
+  scenario.pipeline = Pipeline { ..scenario.pipeline, stages }
+  scenario
+}
+
+test "whatever dies, fails or times out, any pipeline that drops duplicates keeps the rules" (
+  seed: Int,
+) {
+  _ = checked_run(deduplicating_scenario(seed), seed)
+}
+
 // Names the rarer things that can happen in a run.
 fn Run.situations(self) -> List<Text> {
   finished = Set.of(@history.flat_map(entry => match entry.event {
@@ -433,11 +469,31 @@ test "the failing runs reach every kind of retry, among joins and deaths" {
   ]))
 }
 
+test "the deduplicating runs bring back first messages and duplicates, also after a restart" {
+  var seen = Set<(Text, Bool)>()
+  for seed in 0..100 {
+    scenario = deduplicating_scenario(seed)
+    var holders = Map<Piece, Life>()
+    for entry in checked_run(scenario, seed).history {
+      :stepped(step) = entry.event else continue
+      message = step.finished[0]
+      :stage(index) = message.payload.target else continue
+      if scenario.pipeline.stages[index].operation is not :unique(_) { continue }
+      if holders.put(message.payload.piece, message.id.holder) is some(earlier) {
+        seen.add((step.outcome.name, earlier != message.id.holder))
+      }
+    }
+  }
+
+  expect seen.keys().sorted()
+    == [("duplicate", false), ("duplicate", true), ("transformed", false), ("transformed", true)]
+}
+
 // The simulated network always delivers a node's last packets before the news of its restart. The
 // nodes mustn't need that for anything but rule 3, so this holds some packets back for much longer.
 test "the rules hold even if a packet is overtaken by the news of its sender's death" (seed: Int) {
   set_time_limit(120s)
-  scenario = each(random_scenario(seed), failing_scenario(seed))
+  scenario = each(random_scenario(seed), failing_scenario(seed), deduplicating_scenario(seed))
   var world = World.new(scenario, seed)
   while world.advance() is some(happening) {
     if happening is :delivery(_) and world.rng.chance(0.2) {
