@@ -17,6 +17,7 @@ pub fn Dispatcher.address(
 ) -> Message {
   claim result.families == families and result.payload == old payload
   claim not roster.is_dead(result.id.holder)
+  claim result.id.holder.node == route(result.payload, @last_serial, pipeline)
 
   // No id is used twice, and none is the root's.
   claim result.id.maker == @maker and result.id.serial == @last_serial
@@ -42,3 +43,14 @@ fn route(payload: Payload, serial: Size, pipeline: Pipeline) -> Node {
 }
 
 fn hash(stage_name: Str, key: Str) -> Int { Int(fnv.hash_32("{stage_name} {key}")) }
+
+// Two messages with one key never go to different workers, each of which would take its own for the
+// first.
+pub proof fn duplicates_meet(a: Payload, b: Payload, serials: (Size, Size), pipeline: Pipeline) {
+  require a.target == b.target
+  require a.target is :stage(index)
+    and pipeline.stages.get(index)?.operation is some(:unique(rule))
+    and rule.key(a.text) == rule.key(b.text)
+
+  claim route(a, serials.0, pipeline) == route(b, serials.1, pipeline)
+}

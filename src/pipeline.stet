@@ -71,6 +71,10 @@ pub fn Transform.apply(self, text: Str) -> List<Text> {
 
 // Makes a child of `parent` for each of this stage's results and each place that it sends to.
 pub fn Stage.children(self, parent: Piece, results: [Text]) -> List<Payload> {
+  claim if results is [text] {
+    result.map(child => child.target) == @next and every child in result { child.text == text }
+  }
+
   var children = List<Payload>()
   for text in results {
     for target in @next {

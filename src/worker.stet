@@ -4,7 +4,7 @@ import ./dispatcher { Dispatcher }
 import ./inbox { Inbox }
 import ./joiner { Deadline, Joined, Joiner }
 import ./pipeline { Pipeline }
-import ./protocol { Life, Message, MessageId, Node, Piece }
+import ./protocol { Life, Message, MessageId, Node, Payload, Piece }
 import ./roster { Roster }
 import ./step { Outcome, Step }
 
@@ -17,6 +17,9 @@ pub type Worker {
   dispatcher: Dispatcher,
 }
   claim every method { @joiner.journal.keeps(old @joiner.journal) }
+  claim every method {
+    (old @deduplicator.answers).is_prefix_of(@deduplicator.answers)
+  }
 
 // A message that waits at a join stays unfinished, so its input is replayed if this worker dies.
 pub type Progress = stepped(Step) | held(MessageId, alarm: (Int, Deadline)?)
@@ -63,6 +66,31 @@ spec fn is_rejected(message: Message, pipeline: Pipeline) -> Bool {
     and rule.rejects(message)
 }
 
+spec fn Worker.has_deduplicated(
+  self,
+  was: Worker,
+  payload: Payload,
+  progress: Progress,
+  pipeline: Pipeline,
+) -> Bool {
+  if payload.target is :stage(index)
+      and pipeline.stages.get(index) is some(stage)
+      and stage.operation is :unique(rule) {
+    :stepped(step) = progress else return false
+    is_passed = step.outcome == :transformed
+    @deduplicator.has_answered(was.deduplicator, payload, index, rule, is_passed)
+      and if is_passed {
+        step.created.map(child => child.payload.target) == stage.next
+          and every child in step.created { child.payload.text == payload.text }
+      } else {
+        step.outcome == :duplicate and step.created.size == 0
+      }
+  } else {
+    identical(@deduplicator, was.deduplicator)
+      and not (progress is :stepped(step) and step.outcome == :duplicate)
+  }
+}
+
 // Processes the message that has been queued the longest, if there is one.
 pub fn Worker.work(edit self, pipeline: Pipeline, roster: Roster) -> Progress? {
   // The message that leaves the queue is either finished by the step, or said to be waiting.
@@ -81,6 +109,12 @@ pub fn Worker.work(edit self, pipeline: Pipeline, roster: Roster) -> Progress? {
   }
 
   claim if result is some(:stepped(step)) and step.outcome == :failed { step.created.size == 0 }
+
+  // A `unique` stage acts on its deduplicator's answer. No other stage drops a duplicate, or takes
+  // up a key.
+  claim if result is some(progress) {
+    @has_deduplicated(old self, old @queue[0].payload, progress, pipeline)
+  }
 
   message = try @queue.pop_front()
   :stage(index) = message.payload.target else panic("only the sink is sent outputs")
