@@ -34,6 +34,20 @@ awk 'BEGIN {
 }' > wide
 check wide
 
+# Each of 20,000 orders is sent twice, some close together and some far apart, through 400 deaths.
+awk 'BEGIN {
+  print "workers 8\nloss 10%\nrepeat 10%\nstage once unique by :\nstage loud upper\nstage again unique"
+  for (i = 0; i < 20000; i++) {
+    print "input " i ":order\ninput " 19999 - i ":order"
+    print "\"" i ":ORDER\"" > "twice.expected"
+  }
+  for (i = 0; i < 200; i++) {
+    print "kill worker " i % 8 + 1 " at " i * 200 + 50
+    print "kill tracker " i % 2 + 1 " at " i * 200 + 77
+  }
+}' > twice
+check twice
+
 # The most nodes, and then the worst network. Together they take minutes, since a restart is
 # announced to every node, and at 99% loss each letter is sent about 10,000 times.
 cat > common <<'END'
