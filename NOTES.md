@@ -68,7 +68,8 @@ The owner has accepted these five answers as they stand.
 - A worker's disk always survives its death. It holds the joins' groups and the `unique` stages' keys.
 - `split` keeps empty parts. If a text doesn't contain the `by` text of a join or of a `unique`, all of
   it is the key.
-- A message goes to the same worker at a `unique` stage as at a join with that name and that key.
+- A message goes to the same worker at a `unique` stage as at a join with that name and that key. So a
+  very common key makes a long queue at one worker.
 - The first message with a key is the one that the `unique` stage processes first, even if its attempt
   has ended by then. One that's lost before it's processed doesn't count. Every replay gets the same
   answer, in whatever order its messages come.

@@ -58,6 +58,8 @@ worker processes one message in each.
 | `words`, `split TEXT` | One message for each word, or for each part between separators |
 | `upper`, `lower`, `prefix TEXT` | One changed message |
 | `keep TEXT`, `drop TEXT` | The same message or none, by whether it contains TEXT |
+| `unique` | The same message if it's the first with its text that this stage processes, or else none |
+| `unique by TEXT` | The same, among messages that are alike up to the first TEXT |
 | `fail TEXT` | A failure if it contains TEXT, or else the same message |
 | `fail TEXT first N` | The same, but it only fails in an input's attempts 1 to N. A joined message goes by the highest attempt number that it descends from |
 | `join N` | One message from every N, with their texts sorted and joined by `+` |
@@ -82,6 +84,12 @@ to, even one that a partner's attempt wrote later. This is part of the result of
 
     0 of 1 input acknowledged, 2 replays, 1 output, 1 set aside
 
+## Duplicates
+Each `unique` stage remembers its own keys for the whole run, whoever dies, and compares them exactly.
+A duplicate ends `dropped as a duplicate`. It counts as finished, and contributes to no output. A
+replay's copy of the first message isn't a duplicate, so it's passed on again. An input that's set
+aside keeps its keys, so if its message failed further on, that key may have no output at all.
+
 ## How it works
 - **Reports** hold only ids: an attempt, a message that finished, and its children. A tracker keeps
   the set of open ids for each attempt (src/family.stet), so order and repeats don't matter.
@@ -93,6 +101,8 @@ to, even one that a partner's attempt wrote later. This is part of the result of
 - **A restarted tracker** has forgotten its families, so the source replays its pending inputs.
 - **A replay makes the same pieces again,** and the sink writes each piece once. A join saves its
   groups on disk, so that a replayed message can't end up in a second one (src/joiner.stet).
+- **A `unique` stage** sends each key to one worker, which saves on disk which piece came first with
+  it (src/deduplicator.stet).
 
 src/role.stet says what each kind of node does, and src/simulation.stet runs them together.
 
@@ -124,7 +134,12 @@ These are proved, each of one part of one node, for every input and state:
 - **Joins.** A new piece waits, or is joined with all that were waiting for its key. One that comes
   back gets its old group and text, and that copy is only left out if each of its families has had
   one. The journal gains just the pieces that are joined. A worker keeps all that's in its journal,
-  and its restart clears all its other work.
+  and its restart clears all its other work, apart from the keys of the `unique` stages.
+- **Duplicates.** A worker passes a message on at a `unique` stage exactly if its piece is the first
+  that it processed there with that key, and then sends the same text to each next stage. Otherwise it
+  drops it as a duplicate, with no children. So only one piece gets through for a key, and so does
+  every copy of that piece. A restart forgets no key, and no other kind of stage drops a duplicate.
+  Messages for one `unique` stage with the same key are addressed to the same worker.
 - **The sink** never writes a piece twice, and a message only finishes there once its piece is written.
 - **Resending.** A link keeps each letter, to send it again, until its receipt comes or its recipient
   is known to be dead.
@@ -135,20 +150,21 @@ time that a retry only starts for an input that's waiting for one.
 
 The proofs stop where the parts are put together. That a node hands each letter and alarm to the
 right part and acts on the answer (src/role.stet, src/process.stet) is only tested, apart from the
-steps that turn letters into packets. So are which node a letter goes to, what a stage makes of a
-text, a join's keys and joined texts, when it closes a group, that a replay makes the same pieces
-after the first, that timeouts and retries come on the right ticks, which outputs a dead letter lists,
-and that every run comes to an end.
+steps that turn letters into packets. So are which node a letter goes to, what a transform makes of a
+text, which part of a text is its key, a join's joined texts, when it closes a group, that a replay
+makes the same pieces after the first, that timeouts and retries come on the right ticks, which
+outputs a dead letter lists, and that every run comes to an end.
 
 So it's only tested that the nodes keep the rules in NOTES.md *together*. The tests run random
 pipelines of every operation, with random networks, deaths and retry policies, and check each
 history twice:
-- src/audit.tests works out the families without trusting the trackers, for every rule but 5. If a
-  replay is blamed on a report or a message that didn't get through, it must really have been dropped.
-  No tracker may ask after a message twice.
+- src/audit.tests works out the families without trusting the trackers, for every rule but 5 and 10.
+  If a replay is blamed on a report or a message that didn't get through, it must really have been
+  dropped. No tracker may ask after a message twice.
 - src/ledger.tests follows a plain model of the stages, for rule 5. No output is written twice, and
   all of an input's outputs are written by the time that it's acknowledged. It also works out which
-  messages should fail, and what the dead letters should list.
+  messages should fail, which are duplicates, and what the dead letters should list. For rule 10, it
+  compares the keys of the final outputs.
 
 One more test delays packets past the news of their sender's death, which the simulated network never
 does, and allows the extra replays that this causes. Reading a scenario, drawing the trees and the
