@@ -107,22 +107,26 @@ aside keeps its keys, so if its message failed further on, that key may have no 
 src/role.stet says what each kind of node does, and src/simulation.stet runs them together.
 
 ## What's proved, and what's tested
-These are proved, each of one part of one node, for every input and state:
-- **Completion.** A tracker completes an undecided attempt exactly when that attempt's own reports,
-  in any order and with any repeats, show its root and every child that they name as finished. If no
-  report leaves out a child, every descendant has then finished. A verdict is final.
-- **Reports.** The letters of a step are its children, and a report on each message that it finished
-  to each of that message's families. Every report names all the children, and those belong to every
-  family of every message that they were made from. An attempt's first report names its first message.
+A *piece* is what a message is, whichever attempt made it, so a replay's copy of a message is the same
+piece. A message is *open* if its tracker has heard of it, but not that it has finished. A *verdict* is
+a tracker's word that an attempt is complete, has failed or needs a replay.
+
+Each of these is proved for one part of one node, whatever it's given:
+- **Completion.** A tracker calls an attempt complete exactly when it has no verdict yet, and its own
+  reports show that the input and every child that they name have finished. Their order and repeats
+  don't matter. If no report leaves out a child, every descendant has then finished. A verdict is final.
+- **Reports.** When messages finish, the letters to send are their children, and a report on each
+  message to each of its families. Every report names all the children, and a child belongs to every
+  family of its parents. An attempt's first report names its first message.
 - **Failures.** A worker fails a message exactly if its stage is a `fail` that matches its text and
   attempt numbers. It then has no children, and each of its families is sent a failure and no report.
   A tracker passes that on exactly if the attempt has no verdict yet.
 - **Deaths.** On news of a death, a tracker asks to replay each family with an open message on a dead
-  worker, and keeps every other family as it was. In those, it asks after each open message whose
-  sender has died, unless it has asked before, and it never asks after a live sender's message. It
-  does the same for the children in a report that comes after the news.
-- **Missing messages.** A node's inbox answers "missing" exactly if the message hasn't arrived, and
-  refuses it from then on. That answer causes a replay exactly if the message is still open. A worker
+  worker, and no other. In the other families, it asks once whether each open message from a dead sender
+  arrived. It never asks about a live sender's message. It does the same for the children in a report
+  that comes after the news.
+- **Missing messages.** A node answers "missing" exactly if the message hasn't arrived, and refuses it
+  from then on. The tracker then asks for a replay exactly if the message is still open. A worker
   queues each message that it lets in, and takes them out one at a time, in order.
 - **The source** acknowledges an input only for its latest attempt, replays only the attempt that's
   named, and never changes an input that it has acknowledged or set aside. Each attempt starts from
@@ -131,29 +135,34 @@ These are proved, each of one part of one node, for every input and state:
   sets the input aside exactly when that makes more than `retries`. Otherwise it chooses the doubled
   wait. A replay for a death counts no failure, and is refused during a wait. From the tick of an
   attempt's deadline, only its timeout can end it.
-- **Joins.** A new piece waits, or is joined with all that were waiting for its key. One that comes
-  back gets its old group and text, and that copy is only left out if each of its families has had
-  one. The journal gains just the pieces that are joined. A worker keeps all that's in its journal,
-  and its restart clears all its other work, apart from the keys of the `unique` stages.
-- **Duplicates.** A worker passes a message on at a `unique` stage exactly if its piece is the first
-  that it processed there with that key, and then sends the same text to each next stage. Otherwise it
-  drops it as a duplicate, with no children. So only one piece gets through for a key, and so does
-  every copy of that piece. A restart forgets no key, and no other kind of stage drops a duplicate.
-  Messages for one `unique` stage with the same key are addressed to the same worker.
-- **The sink** never writes a piece twice, and a message only finishes there once its piece is written.
-- **Resending.** A link keeps each letter, to send it again, until its receipt comes or its recipient
-  is known to be dead.
+- **Joins.** A new piece waits, or is joined with all that were waiting for its key. For a piece that
+  comes back, the join answers with its old group and text, unless each of its families has had that
+  group already. Only pieces that were joined are saved on disk, and a saved group never changes.
+  That the worker then sends the joined message on is only tested.
+- **Duplicates.** At a `unique` stage, a worker lets through just the first piece that it processes with
+  each key, and every copy of that piece, and sends the same text to each next stage. It drops the rest
+  as duplicates, with no children. No other kind of stage drops a duplicate. The rule that chooses a
+  worker gives the same one for equal keys, but that messages go there is only tested.
+- **Restarts.** A worker's own restart step keeps its saved groups and keys, and clears all its other
+  work. That a node which died comes back through that step, and so still has them, is only tested.
+- **The sink,** which keeps the final outputs, never writes a piece twice, and a message only finishes
+  there once its piece is written.
+- **Resending.** While a node lives, it keeps each letter to send again, until the receipt comes or the
+  recipient is known to be dead.
 
-That a new group has no piece from an earlier one is checked at run time, and the program would stop
-if it had. The proof that no piece moves to a second group rests on that check. It's also checked at run
-time that a retry only starts for an input that's waiting for one.
+Two rules are checked at run time, and the program would stop if one were broken. A new group has no
+piece from an earlier one, which the proof that saved groups never change relies on. And a retry only
+starts for an input that's waiting for one.
 
-The proofs stop where the parts are put together. That a node hands each letter and alarm to the
-right part and acts on the answer (src/role.stet, src/process.stet) is only tested, apart from the
-steps that turn letters into packets. So are which node a letter goes to, what a transform makes of a
-text, which part of a text is its key, a join's joined texts, when it closes a group, that a replay
-makes the same pieces after the first, that timeouts and retries come on the right ticks, which
-outputs a dead letter lists, and that every run comes to an end.
+The proofs stop where the parts are put together. These are only tested:
+- That different messages of an attempt are different pieces, and that a replay makes the same pieces
+  again. The rules on joins, duplicates and the sink need both, or an output could be lost or doubled.
+- That a node hands each letter and alarm to the right part and acts on the answer (src/role.stet,
+  src/process.stet), apart from the steps that turn letters into packets, and which node a letter goes to.
+- What a stage such as `split` makes of a text, which part of a text is its key, a join's joined text,
+  and when it closes a group.
+- That timeouts and retries come on the right ticks, which outputs a dead letter lists, and that every
+  run comes to an end.
 
 So it's only tested that the nodes keep the rules in NOTES.md *together*. The tests run random
 pipelines of every operation, with random networks, deaths and retry policies, and check each
