@@ -1,17 +1,10 @@
 # Notes
 
 ## Open questions about the spec
-- **Is a replay's copy of a first message a duplicate?** Here it isn't. The ticket has a `unique` stage
-  drop "every later one", but if the first copy's child was lost or failed, the input would then be
-  acknowledged with its output missing, against rule 5. So the copy counts as the same message, and is
-  passed on again. It's shown as `finished`, and its outputs are still written only once.
-- **Should an input that's set aside give up its keys?** Here it doesn't, since a stage "remembers
-  their keys for the whole run". So if the first message with a key fails further on for good, that
-  key has no output, though the inputs of its duplicates are acknowledged. The dead letter is the only
-  sign. The alternative is for a duplicate to wait on the first, which would hold up its input.
+None.
 
 ### Settled
-The owner has accepted these five answers as they stand.
+The owner has accepted these seven answers as they stand.
 - **What happens when one input of a join is replayed, and its partners aren't?** Their messages
   won't come again, and grouping it with others would double an output. So a join saves each group
   on its worker's disk, and rebuilds the same joined message for a member that comes back. That copy
@@ -30,6 +23,13 @@ The owner has accepted these five answers as they stand.
   it again?** No tracker can tell that from a lost message, so the input is replayed.
 - **Can the source of the inputs or the store of the outputs die?** The spec names only workers and
   trackers, so those two stand for a durable queue and a database, and never die.
+- **Is a replay's copy of a first message a duplicate?** It isn't. If the first copy's child was lost
+  or failed, the input would otherwise be acknowledged with its output missing, against rule 5. So the
+  copy counts as the same message, and is passed on again. It's shown as `finished`, and its outputs
+  are still written only once.
+- **Does an input that's set aside give up its keys?** It doesn't. So if the first message with a key
+  fails further on for good, that key has no output, though the inputs of its duplicates are
+  acknowledged. The dead letter is the only sign.
 
 ## Rules that must always hold
 1. An input is acknowledged only when all its descendants in its latest attempt have finished. An

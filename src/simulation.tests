@@ -242,7 +242,7 @@ fn unique_then(operation: Operation, inputs: [Text]) -> Scenario {
   Scenario { pipeline: chain([:unique(UniqueRule {}), operation]), inputs, network: steady }
 }
 
-// This is the first open question in NOTES.md.
+// This is the sixth settled question in NOTES.md.
 test "a retry of the first message with a key isn't dropped as its own duplicate" {
   result = checked_run(unique_then(:check(FailRule { text: "a", first: 1 }), ["a", "a"]))
   expect result.texts() == ["a"] and result.acknowledged_count() == 2
@@ -279,7 +279,7 @@ test "a retry passes on the same message as before, even if its duplicate now co
   expect passed.size == 2 and passed.all(text => result.texts() == [text])
 }
 
-// This is the second open question in NOTES.md.
+// This is the seventh settled question in NOTES.md.
 test "an input that's set aside keeps its key" {
   result = checked_run(Scenario {
     ..unique_then(:check(FailRule { text: "a", first: 3 }), ["a", "a"]),
