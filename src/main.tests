@@ -811,3 +811,180 @@ test "the first with a key is the one that's processed first, and not the earlie
     """
   with_tool(() => { expect run_command("", input) == CommandResult { stdout } })
 }
+
+test "a dead letter lists the good message that its input displaced" with scenarios {
+  input = """
+    workers 1
+    trackers 1
+    delay 1..1
+    spacing 10
+    retries 1
+    stage once unique by :
+    stage check fail bad
+    input 7:bad
+    input 7:good
+    input 8:tea
+    input 8:jam
+    """
+  stdout = """
+    Input 1
+      attempt 1, from tick 0 on tracker 1: failed at tick 6
+      └─ #1 once "7:bad" on worker 1: finished at tick 2
+         └─ #2 check "7:bad" on worker 1: FAILED at tick 4
+      attempt 2, from tick 6 on tracker 1: failed at tick 12
+      └─ #3 once "7:bad" on worker 1: finished at tick 8
+         └─ #4 check "7:bad" on worker 1: FAILED at tick 10
+
+    Input 2
+      attempt 1, from tick 10 on tracker 1: acknowledged at tick 14
+      └─ #5 once "7:good" on worker 1: dropped as a duplicate at tick 12
+
+    Input 3
+      attempt 1, from tick 20 on tracker 1: acknowledged at tick 27
+      └─ #6 once "8:tea" on worker 1: finished at tick 22
+         └─ #7 check "8:tea" on worker 1: finished at tick 24
+            └─ #8 output "8:tea": written at tick 25
+
+    Input 4
+      attempt 1, from tick 30 on tracker 1: acknowledged at tick 34
+      └─ #9 once "8:jam" on worker 1: dropped as a duplicate at tick 32
+
+    Deaths and replays
+      tick 6: input 1 replayed, as #2 failed at check
+      tick 12: input 1 set aside, as #4 failed at check
+
+    Final outputs
+      "8:tea"
+
+    Dead letters
+      input 1 "7:bad"
+        displaced #5 "7:good" at once
+
+    3 of 4 inputs acknowledged, 1 replay, 1 output, 1 set aside
+    56 packets sent, 0 dropped, 0 repeated
+
+    """
+  with_tool(() => {
+    expect run_command("", input) == CommandResult { exit_code: 4, stdout }
+  })
+}
+
+test "a displaced message is listed once, even one of the same input whose key got an output"
+    with scenarios {
+  input = """
+    workers 1
+    trackers 1
+    delay 1..1
+    spacing 20
+    retries 1
+    stage cut words
+    stage once unique
+    stage check fail bad
+    input ok bad ok
+    input bad
+    """
+  stdout = """
+    Input 1
+      attempt 1, from tick 0 on tracker 1: failed at tick 10
+      └─ #1 cut "ok bad ok" on worker 1: finished at tick 2
+         ├─ #2 once "ok" on worker 1: finished at tick 4
+         │  └─ #5 check "ok" on worker 1: finished at tick 7
+         │     └─ #7 output "ok": written at tick 8
+         ├─ #3 once "bad" on worker 1: finished at tick 5
+         │  └─ #6 check "bad" on worker 1: FAILED at tick 8
+         └─ #4 once "ok" on worker 1: dropped as a duplicate at tick 6
+      attempt 2, from tick 10 on tracker 1: failed at tick 20
+      └─ #8 cut "ok bad ok" on worker 1: finished at tick 12
+         ├─ #9 once "ok" on worker 1: finished at tick 14
+         │  └─ #12 check "ok" on worker 1: finished at tick 17
+         │     └─ #14 output "ok": skipped as a repeat at tick 18
+         ├─ #10 once "bad" on worker 1: finished at tick 15
+         │  └─ #13 check "bad" on worker 1: FAILED at tick 18
+         └─ #11 once "ok" on worker 1: dropped as a duplicate at tick 16
+
+    Input 2
+      attempt 1, from tick 20 on tracker 1: acknowledged at tick 26
+      └─ #15 cut "bad" on worker 1: finished at tick 22
+         └─ #16 once "bad" on worker 1: dropped as a duplicate at tick 24
+
+    Deaths and replays
+      tick 10: input 1 replayed, as #6 failed at check
+      tick 20: input 1 set aside, as #13 failed at check
+
+    Final outputs
+      "ok"
+
+    Dead letters
+      input 1 "ok bad ok"
+        wrote "ok"
+        displaced #4 "ok" at once
+        displaced #16 "bad" at once
+
+    1 of 2 inputs acknowledged, 1 replay, 1 output, 1 set aside
+    76 packets sent, 0 dropped, 0 repeated
+
+    """
+  with_tool(() => {
+    expect run_command("", input) == CommandResult { exit_code: 4, stdout }
+  })
+}
+
+test "a duplicate of a joined message is in the dead letter of each of its inputs" with scenarios {
+  input = """
+    workers 1
+    trackers 1
+    delay 1..1
+    spacing 2
+    retries 0
+    stage pair join 2
+    stage once unique by :
+    stage check fail bad
+    input 7:bad
+    input x
+    input 7:good
+    input y
+    """
+  stdout = """
+    Input 1
+      attempt 1, from tick 0 on tracker 1: failed at tick 11
+      └─ #1 pair "7:bad" on worker 1: joined at tick 4
+         └─ #4 once "7:bad+x" on worker 1 (shared with input 2): finished at tick 7
+            └─ #6 check "7:bad+x" on worker 1: FAILED at tick 9
+
+    Input 2
+      attempt 1, from tick 2 on tracker 1: failed at tick 11
+      └─ #2 pair "x" on worker 1: joined at tick 4
+         └─ #4 once "7:bad+x" on worker 1 (shared with input 1): finished at tick 7
+            └─ #6 check "7:bad+x" on worker 1: FAILED at tick 9
+
+    Input 3
+      attempt 1, from tick 4 on tracker 1: acknowledged at tick 12
+      └─ #3 pair "7:good" on worker 1: joined at tick 8
+         └─ #7 once "7:good+y" on worker 1 (shared with input 4): dropped as a duplicate at tick 10
+
+    Input 4
+      attempt 1, from tick 6 on tracker 1: acknowledged at tick 12
+      └─ #5 pair "y" on worker 1: joined at tick 8
+         └─ #7 once "7:good+y" on worker 1 (shared with input 3): dropped as a duplicate at tick 10
+
+    Deaths and replays
+      tick 11: input 1 set aside, as #6 failed at check
+      tick 11: input 2 set aside, as #6 failed at check
+
+    Final outputs
+      none
+
+    Dead letters
+      input 1 "7:bad"
+        displaced #7 "7:good+y" at once
+      input 2 "x"
+        displaced #7 "7:good+y" at once
+
+    2 of 4 inputs acknowledged, 0 replays, 0 outputs, 2 set aside
+    50 packets sent, 0 dropped, 0 repeated
+
+    """
+  with_tool(() => {
+    expect run_command("", input) == CommandResult { exit_code: 4, stdout }
+  })
+}
