@@ -4,7 +4,15 @@ import ./history { Entry }
 import ./protocol { Origin }
 import ./simulation { Run }
 
-pub data DeadLetter { input: Size, text: Text, written: List<Text> = [] }
+pub data DeadLetter {
+  input: Size,
+  text: Text,
+  written: List<Text> = [],
+  displaced: List<Duplicate> = [],
+}
+
+// `number` is the lowest of any copy that was dropped, and `stage` is the name of the `unique`.
+pub data Duplicate { number: Int, text: Text, stage: Text }
 
 pub fn list(run: Run, genealogy: Genealogy) -> List<DeadLetter> {
   if genealogy.set_aside.is_empty() { return [] }

@@ -2,7 +2,7 @@
 // of the stages as README.md describes them. It works out by itself which messages are copies of
 // each other and what each has to become, and doesn't believe the pieces that messages carry, or
 // what a worker has on disk.
-import ./dead_letters { DeadLetter }
+import ./dead_letters { DeadLetter, Duplicate }
 import ./deduplicator { UniqueRule }
 import ./genealogy { Genealogy }
 import ./joiner { JoinRule }
@@ -23,12 +23,13 @@ data Item {
 type Ledger {
   scenario: read Scenario,
   items: List<Item>,  // The inputs come first.
-  item_of: Map<MessageId, Size> = Map(),
+  item_of: Map<MessageId, Size> = Map(),  // In the order that the messages were made.
   waiting_since: Map<MessageId, Int> = Map(),
   highest_attempt: Map<MessageId, Int> = Map(),
   written: List<Size> = [],
-  keys_seen: Set<(Size, Text)> = Set(),  // By the position of the `unique` stage.
-  duplicates: Set<Size> = Set(),
+  firsts: Map<(Size, Text), Size> = Map(),  // By the position of the `unique` stage, and the key.
+  duplicates: Map<Size, Size> = Map(),  // The item that each is a duplicate of.
+  dropped: Set<MessageId> = Set(),
 }
 
 pub fn check_outputs(scenario: Scenario, run: Run) {
@@ -52,8 +53,10 @@ pub fn check_outputs(scenario: Scenario, run: Run) {
 
   expect run.outputs.map(output => copy output.text)
     == ledger.written.map(item => copy ledger.items[item].text)
-  expect dead_letters.list(run, Genealogy.of(run.history))
-    == set_aside.sorted().map(input => ledger.dead_letter(input))
+  letters = dead_letters.list(run, Genealogy.of(run.history))
+  expect letters == set_aside.sorted().map(input => ledger.dead_letter(input))
+  ended_count = run.history.count(entry => entry.event is :acknowledged(_) | :set_aside(_, _))
+  if ended_count == scenario.inputs.size { ledger.check_nothing_vanished(letters) }
   ledger.check_left_waiting(ledger.waiting_since.keys().filter(id => not dead.has(id.holder)))
 
   // Rule 10 goes by the outputs alone, and not by the model.
@@ -95,6 +98,7 @@ fn Ledger.follow(edit self, step: Step, now: Int) {
   }
 
   expect (step.outcome == :duplicate) == @duplicates.has(parents[0])
+  if step.outcome == :duplicate { @dropped.add(step.finished[0].id) }
 
   // The next acknowledgment shows whether a join was right to leave out its copy.
   children = @items[parents[0]].children else panic("it has been processed")
@@ -121,9 +125,9 @@ fn Ledger.process(edit self, parents: [Size], step: Step, now: Int) {
     :stage(index) => {
       stage = @scenario.pipeline.stages[index]
       waited = step.finished.map(message => now - (@waiting_since.get(message.id) else now)).max()
-      if stage.operation is :unique(rule)
-          and not @keys_seen.add((index, unique_key(rule, texts[0]))) {
-        @duplicates.add(parents[0])
+      if stage.operation is :unique(rule) {
+        first = @firsts.get_or_insert((index, unique_key(rule, texts[0])), parents[0])
+        if first != parents[0] { @duplicates[parents[0]] = first }
       }
 
       made = results(stage.operation, texts, waited else panic("a step has a message"))
@@ -156,6 +160,31 @@ fn Ledger.dead_letter(self, input: Size) -> DeadLetter {
     input,
     text: @items[input].text,
     written: outputs.map(item => copy @items[item].text),
+    displaced: @displaced(input),
+  }
+}
+
+fn Ledger.displaced(self, input: Size) -> List<Duplicate> {
+  var listed = Set<Size>(), displaced = List<Duplicate>()
+  for at, id in @item_of.keys() {
+    item = @item_of[id]
+    if @dropped.has(id) and @leads_to(input, @duplicates[item]) and listed.add(item) {
+      :stage(index) = @items[item].target else panic("an output was dropped")
+      stage = @scenario.pipeline.stages[index].name
+      displaced.push(Duplicate { number: at + 1, text: @items[item].text, stage })
+    }
+  }
+
+  displaced
+}
+
+// If a message was dropped for one that never got all the way through, some dead letter says so.
+fn Ledger.check_nothing_vanished(self, letters: [DeadLetter]) {
+  listed = letters.flat_map(letter => letter.displaced.map(
+    duplicate => @item_of.value_at(duplicate.number - 1)
+  ))
+  for duplicate, first in @duplicates {
+    expect @outstanding(first).is_empty() or listed.has(duplicate)
   }
 }
 

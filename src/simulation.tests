@@ -402,6 +402,27 @@ test "whatever dies, fails or times out, any pipeline that drops duplicates keep
   _ = checked_run(deduplicating_scenario(seed), seed)
 }
 
+// Here many messages fail or time out after a `unique` stage, and joined ones have duplicates too.
+fn displacing_scenario(seed: Int) -> Scenario {
+  var scenario = failing_scenario(seed), rng = random.new(seed +% 2)
+  operations = [
+    Operation.transform(:words),
+    random_operation(edit rng),
+    random_unique(edit rng),
+    random_operation(edit rng),
+    random_unique(edit rng),
+    :check(FailRule { text: ["1", "a", "+"][rng.below(3)] }),
+  ]
+  scenario.pipeline.stages = chain(operations).stages
+  scenario
+}
+
+test "whatever dies, fails or times out, a dead letter lists just what its input displaced" (
+  seed: Int,
+) {
+  _ = checked_run(displacing_scenario(seed), seed)
+}
+
 // Names the rarer things that can happen in a run.
 fn Run.situations(self) -> List<Text> {
   finished = Set.of(@history.flat_map(entry => match entry.event {
