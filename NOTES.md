@@ -29,7 +29,7 @@ The owner has accepted these seven answers as they stand.
   are still written only once.
 - **Does an input that's set aside give up its keys?** It doesn't. So if the first message with a key
   fails further on for good, that key has no output, though the inputs of its duplicates are
-  acknowledged. The dead letter is the only sign.
+  acknowledged. The dead letter lists those duplicates.
 
 ## Rules that must always hold
 1. An input is acknowledged only when all its descendants in its latest attempt have finished. An
@@ -52,6 +52,8 @@ The owner has accepted these seven answers as they stand.
    no retries.
 10. If a `unique` stage is the only one that sends to the output, and sends there once, no two final
     outputs have the same key, for any number of workers, any network and any deaths.
+11. Every duplicate of a message that a set-aside input contributed to is in that input's dead letter,
+    exactly once, and no other duplicate is.
 
 ## Other rules that a user would notice
 - Two outputs with the same text are both written, if they come from different inputs, different
@@ -85,3 +87,5 @@ The owner has accepted these seven answers as they stand.
 - A set-aside input's message may stay at a join for ever. That input doesn't count as left waiting.
 - An input contributed to all that was made from a group that it's in, through any later splits and
   joins. A duplicate contributes to nothing.
+- A duplicate is a duplicate of the first message with its key, and not of other duplicates. So a
+  set-aside input whose own message was dropped lists nothing for that key.

@@ -90,6 +90,15 @@ A duplicate ends `dropped as a duplicate`. It counts as finished, and contribute
 replay's copy of the first message isn't a duplicate, so it's passed on again. An input that's set
 aside keeps its keys, so if its message failed further on, that key may have no output at all.
 
+After its `wrote` lines, a dead letter lists every message that was dropped as a duplicate of one that
+its input contributed to, with the stage that dropped it. That's so whichever input the duplicate came
+from, and whether or not its key got an output. They're in order of number, and one that replays made
+again is listed once, under the lowest number of its dropped copies.
+
+    Dead letters
+      input 1 "7:bad"
+        displaced #5 "7:good" at once
+
 ## How it works
 - **Reports** hold only ids: an attempt, a message that finished, and its children. A tracker keeps
   the set of open ids for each attempt (src/family.stet), so order and repeats don't matter.
@@ -161,19 +170,19 @@ The proofs stop where the parts are put together. These are only tested:
   src/process.stet), apart from the steps that turn letters into packets, and which node a letter goes to.
 - What a stage such as `split` makes of a text, which part of a text is its key, a join's joined text,
   and when it closes a group.
-- That timeouts and retries come on the right ticks, which outputs a dead letter lists, and that every
-  run comes to an end.
+- That timeouts and retries come on the right ticks, which outputs and duplicates a dead letter lists,
+  and that every run comes to an end.
 
 So it's only tested that the nodes keep the rules in NOTES.md *together*. The tests run random
 pipelines of every operation, with random networks, deaths and retry policies, and check each
 history twice:
-- src/audit.tests works out the families without trusting the trackers, for every rule but 5 and 10.
+- src/audit.tests works out the families without trusting the trackers, for every rule but 5, 10 and 11.
   If a replay is blamed on a report or a message that didn't get through, it must really have been
   dropped. No tracker may ask after a message twice.
 - src/ledger.tests follows a plain model of the stages, for rule 5. No output is written twice, and
   all of an input's outputs are written by the time that it's acknowledged. It also works out which
-  messages should fail, which are duplicates, and what the dead letters should list. For rule 10, it
-  compares the keys of the final outputs.
+  messages should fail, which are duplicates, and what the dead letters should list, for rule 11.
+  For rule 10, it compares the keys of the final outputs.
 
 One more test delays packets past the news of their sender's death, which the simulated network never
 does, and allows the extra replays that this causes. Reading a scenario, drawing the trees and the

@@ -1,6 +1,6 @@
-// Checks a run's history against the rules in NOTES.md, apart from 5 and 10, which ledger.tests
-// has. It works out who descends from whom by itself, and doesn't believe the families that
-// messages carry, or anything that a tracker says.
+// Checks a run's history against the rules in NOTES.md, apart from 5, 10 and 11, which
+// ledger.tests has. It works out who descends from whom by itself, and doesn't believe the families
+// that messages carry, or anything that a tracker says.
 import ./history { Cause, Entry }
 import ./link { Packet }
 import ./protocol { Attempt, Descendant, Life, MessageId }

@@ -1,7 +1,10 @@
-// The inputs that were set aside, and the final outputs that got out with something of theirs.
+// The inputs that were set aside, the final outputs that got out with something of theirs, and the
+// messages that were dropped as duplicates of something of theirs.
+import ./deduplicator { StageKey }
 import ./genealogy { Genealogy }
 import ./history { Entry }
-import ./protocol { Origin }
+import ./pipeline { Pipeline }
+import ./protocol { Origin, Piece }
 import ./simulation { Run }
 
 pub data DeadLetter {
@@ -14,7 +17,7 @@ pub data DeadLetter {
 // `number` is the lowest of any copy that was dropped, and `stage` is the name of the `unique`.
 pub data Duplicate { number: Int, text: Text, stage: Text }
 
-pub fn list(run: Run, genealogy: Genealogy) -> List<DeadLetter> {
+pub fn list(run: Run, genealogy: Genealogy, pipeline: Pipeline) -> List<DeadLetter> {
   if genealogy.set_aside.is_empty() { return [] }
 
   var letters = Map<Size, DeadLetter>()
@@ -29,7 +32,42 @@ pub fn list(run: Run, genealogy: Genealogy) -> List<DeadLetter> {
     for input in inputs { letters[input].written.push(output.text) }
   }
 
+  for drop in find_drops(run.history, genealogy, pipeline) {
+    inputs = contributors.get(drop.in_favor_of) else continue
+    for input in inputs { letters[input].displaced.push(drop.duplicate) }
+  }
+
   letters.values()
+}
+
+// A duplicate, and the origin of the first message with its key.
+data Drop { duplicate: Duplicate, in_favor_of: Origin }
+
+// Finds each piece that a `unique` stage dropped, once, and in order of number.
+fn find_drops(history: [Entry], genealogy: Genealogy, pipeline: Pipeline) -> List<Drop> {
+  var firsts = Map<StageKey, Origin>(), drops = Map<Piece, Drop>()
+  for entry in history {
+    :stepped(step) = entry.event else continue
+    message = step.finished[0]
+    payload = message.payload
+    :stage(index) = payload.target else continue
+    stage = pipeline.stages[index]
+    :unique(rule) = stage.operation else continue
+
+    key = StageKey { stage: index, key: rule.key(payload.text) }
+    if step.outcome != :duplicate {
+      firsts[key] = payload.piece.origin
+      continue
+    }
+
+    // A later copy may have overtaken this one.
+    number = genealogy.number(message.id)
+    if drops.get(payload.piece) is some(other) and other.duplicate.number < number { continue }
+    duplicate = Duplicate { number, text: payload.text, stage: stage.name }
+    drops[payload.piece] = Drop { duplicate, in_favor_of: firsts[key] }
+  }
+
+  drops.values().sorted_by(drop => drop.duplicate.number)
 }
 
 // Finds which of these inputs went into each origin, through any number of joins. A message's

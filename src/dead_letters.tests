@@ -1,9 +1,10 @@
 import ./parser
 import ./simulation
 
-fn dead_letters(description: Str) -> List<DeadLetter> {
-  run = simulation.run(parser.parse(description), 1)
-  list(run, Genealogy.of(run.history))
+fn dead_letters(description: Str, seed: Int = 1) -> List<DeadLetter> {
+  scenario = parser.parse(description)
+  run = simulation.run(scenario, seed)
+  list(run, Genealogy.of(run.history), scenario.pipeline)
 }
 
 test "inputs are listed by number, with each output in the order written, even if two are alike" {
@@ -48,4 +49,35 @@ test "an input contributes to a later join that only its partner's replay reache
       text,
       written: ["a+b+c+d"],
     })
+}
+
+// All three attempts of input 2 start before any arrives, so the network chooses their order.
+test "a duplicate goes by the lowest number of its copies, whichever is dropped first" {
+  description = """
+    delay 10..100
+    spacing 1000
+    timeout 1
+    stage once unique
+    stage sieve keep none
+    input a
+    input a
+    """
+  expect dead_letters(description, seed: each(1..10)).map(letter => copy letter.displaced)
+    == [[Duplicate { number: 7, text: "a", stage: "once" }], []]
+}
+
+test "a copy that was lost doesn't give its number to a duplicate" {
+  description = """
+    delay 1
+    workers 1
+    spacing 20
+    retries 0
+    stage once unique by :
+    stage check fail bad
+    input 7:bad
+    input 7:good
+    kill worker 1 at 21
+    """
+  expect dead_letters(description).map(letter => copy letter.displaced)
+    == [[Duplicate { number: 4, text: "7:good", stage: "once" }]]
 }

@@ -1,6 +1,6 @@
-// Checks rules 5 and 10, the failures and the dead letters on a run's history, with a plain model
-// of the stages as README.md describes them. It works out by itself which messages are copies of
-// each other and what each has to become, and doesn't believe the pieces that messages carry, or
+// Checks rules 5, 10 and 11, the failures and the dead letters on a run's history, with a plain
+// model of the stages as README.md describes them. It works out by itself which messages are copies
+// of each other and what each has to become, and doesn't believe the pieces that messages carry, or
 // what a worker has on disk.
 import ./dead_letters { DeadLetter, Duplicate }
 import ./deduplicator { UniqueRule }
@@ -22,13 +22,13 @@ data Item {
 
 type Ledger {
   scenario: read Scenario,
-  items: List<Item>,  // The inputs come first.
+  items: List<Item>,                      // The inputs come first.
   item_of: Map<MessageId, Size> = Map(),  // In the order that the messages were made.
   waiting_since: Map<MessageId, Int> = Map(),
   highest_attempt: Map<MessageId, Int> = Map(),
   written: List<Size> = [],
   firsts: Map<(Size, Text), Size> = Map(),  // By the position of the `unique` stage, and the key.
-  duplicates: Map<Size, Size> = Map(),  // The item that each is a duplicate of.
+  duplicates: Map<Size, Size> = Map(),      // The item that each is a duplicate of.
   dropped: Set<MessageId> = Set(),
 }
 
@@ -53,7 +53,7 @@ pub fn check_outputs(scenario: Scenario, run: Run) {
 
   expect run.outputs.map(output => copy output.text)
     == ledger.written.map(item => copy ledger.items[item].text)
-  letters = dead_letters.list(run, Genealogy.of(run.history))
+  letters = dead_letters.list(run, Genealogy.of(run.history), scenario.pipeline)
   expect letters == set_aside.sorted().map(input => ledger.dead_letter(input))
   ended_count = run.history.count(entry => entry.event is :acknowledged(_) | :set_aside(_, _))
   if ended_count == scenario.inputs.size { ledger.check_nothing_vanished(letters) }
@@ -180,9 +180,9 @@ fn Ledger.displaced(self, input: Size) -> List<Duplicate> {
 
 // If a message was dropped for one that never got all the way through, some dead letter says so.
 fn Ledger.check_nothing_vanished(self, letters: [DeadLetter]) {
-  listed = letters.flat_map(letter => letter.displaced.map(
-    duplicate => @item_of.value_at(duplicate.number - 1)
-  ))
+  listed = letters.flat_map(
+    letter => letter.displaced.map(duplicate => @item_of.value_at(duplicate.number - 1))
+  )
   for duplicate, first in @duplicates {
     expect @outstanding(first).is_empty() or listed.has(duplicate)
   }

@@ -17,7 +17,7 @@ pub fn write<E>(run: Run, genealogy: Genealogy, pipeline: Pipeline, print: fn(St
     print,
   )
   write_list("Final outputs", run.outputs.map(output => json.quote(output.text)), print)
-  letters = dead_letters.list(run, genealogy)
+  letters = dead_letters.list(run, genealogy, pipeline)
   if not letters.is_empty() {
     write_list("Dead letters", letters.flat_map(describe), print)
   }
@@ -64,6 +64,9 @@ fn write_list<E>(title: Str, items: [Text], print: fn(Str) fails E) {
 fn describe(letter: DeadLetter) -> List<Text> {
   ["input {letter.input + 1} {json.quote(letter.text)}"]
     + letter.written.map(text => "  wrote {json.quote(text)}")
+    + letter.displaced.map(
+      duplicate => "  displaced #{duplicate.number} {json.quote(duplicate.text)} at {duplicate.stage}"
+    )
 }
 
 fn incident(entry: Entry, genealogy: Genealogy, pipeline: Pipeline) -> Text? {

@@ -96,3 +96,16 @@ awk 'BEGIN {
 }' > poison
 check_dead_letters poison \
   '10,000 of 20,000 inputs acknowledged, 20,000 replays, 10,000 outputs, 10,000 set aside'
+
+# Each of 10,000 poison inputs displaces a good one. They're far enough apart for each to be retried
+# before the next starts, so a pair has seven messages.
+awk 'BEGIN {
+  print "spacing 100\nstage once unique by :\nstage check fail bad"
+  for (i = 0; i < 10000; i++) {
+    print "input " i ":bad\ninput " i ":good"
+    print "input " 2 * i + 1 " \"" i ":bad\"" > "displaced.expected"
+    print "  displaced #" 7 * i + 7 " \"" i ":good\" at once" > "displaced.expected"
+  }
+}' > displaced
+check_dead_letters displaced \
+  '10,000 of 20,000 inputs acknowledged, 20,000 replays, 0 outputs, 10,000 set aside'
