@@ -238,6 +238,24 @@ test "an idle worker's death only costs a notice to each other node, and a recei
   expect packets_with_idle_deaths(10) == packets_with_idle_deaths(0) + 10 * 6 * 2
 }
 
+// The tick of the last acknowledgment, when 1,000 inputs come at once and none may be set aside.
+fn ticks_for_burst(workers: Int) -> Int {
+  pipeline = Pipeline {
+    ..chain([:transform(:upper), :transform(:lower)]),
+    workers,
+    policy: RetryPolicy { timeout: 300 },
+  }
+
+  result = run(Scenario { pipeline, inputs: List.filled_by(1000, at => "{at + 1}"), spacing: 0 }, 1)
+  expect result.acknowledged_count() == 1000
+  last = result.history.last_where(entry => entry.event is :acknowledged(_)) else panic("one was")
+  last.tick
+}
+
+test "1,000 workers get through a burst of inputs sooner than 10" {
+  expect ticks_for_burst(1000) < ticks_for_burst(10)
+}
+
 fn unique_then(operation: Operation, inputs: [Text]) -> Scenario {
   Scenario { pipeline: chain([:unique(UniqueRule {}), operation]), inputs, network: steady }
 }
