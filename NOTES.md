@@ -54,6 +54,7 @@ The owner has accepted these seven answers as they stand.
     outputs have the same key, for any number of workers, any network and any deaths.
 11. Every duplicate of a message that a set-aside input contributed to is in that input's dead letter,
     exactly once, and no other duplicate is.
+12. Between restarts, one sender's turns never give any worker two more messages than another.
 
 ## Other rules that a user would notice
 - Two outputs with the same text are both written, if they come from different inputs, different

@@ -3,6 +3,7 @@
 // that messages carry, or anything that a tracker says.
 import ./history { Cause, Entry }
 import ./link { Packet }
+import ./pipeline { Pipeline }
 import ./protocol { Attempt, Descendant, Life, MessageId }
 import ./retry { RetryPolicy }
 import ./samples { attempt, id, worker }
@@ -50,6 +51,7 @@ pub fn check_rules(scenario: Scenario, run: Run, wire: Wire) {
   }))
 
   check_retries(scenario.pipeline.policy, run.history)
+  check_turns(scenario.pipeline, run.history)
   var audit = Audit {}
   for entry in run.history {
     match entry.event {
@@ -157,6 +159,40 @@ fn check_retries(policy: RetryPolicy, history: [Entry]) {
   }
 
   expect replays_due.is_empty() and sequels_due == []
+}
+
+// The workers that each life of a sender dealt to, in order. This leaves out what goes by key.
+fn dealt_by_sender(pipeline: Pipeline, history: [Entry]) -> Map<Life, List<Size>> {
+  var dealt = Map<Life, List<Size>>()
+  for message in history.flat_map(entry => match entry.event {
+    :started(start) => [start.message]
+    :stepped(step) => step.created
+    else => []
+  }) {
+    :stage(index) = message.payload.target else continue
+    if pipeline.stages[index].operation is :join(_) | :unique(_) { continue }
+    :worker(holder) = message.id.holder.node else panic("only a worker runs a stage")
+    dealt.get_or_insert(message.id.maker, []).push(holder)
+  }
+
+  dealt
+}
+
+// Rule 12, and the order of turns that README.md gives.
+fn check_turns(pipeline: Pipeline, history: [Entry]) {
+  for sender, holders in dealt_by_sender(pipeline, history) {
+    var shares = List.filled(pipeline.workers, 0)
+    for holder in holders {
+      shares[holder] += 1
+      expect shares.all(share => shares[holder] - share < 2)
+    }
+
+    var next = if sender.node is :worker(index) { Int(index) } else { 0 }
+    for holder in holders {
+      expect holder == next
+      next = if next + 1 == pipeline.workers { 0 } else { next + 1 }
+    }
+  }
 }
 
 fn Audit.is_justified(
