@@ -68,6 +68,8 @@ The owner has accepted these seven answers as they stand.
   is lost with it.
 - A restarted node tells every other node, so many deaths in a large cluster take many packets. It
   tells the trackers last, one round trip after the other nodes.
+- A replay's first message uses up a turn of the source's, like any other. A worker that's down still
+  gets its turns.
 - A worker's disk always survives its death. It holds the joins' groups and the `unique` stages' keys.
 - `split` keeps empty parts. If a text doesn't contain the `by` text of a join or of a `unique`, all of
   it is the key.

@@ -10,25 +10,25 @@ the network and who dies when. It prints each input's family tree, the replays a
     tmp/main examples/storm.txt --seed 7
     printf 'stage cut words\ninput hello world\n' | tmp/main
 
-In examples/orders.txt, worker 2 dies holding a message that was joined from inputs 1 and 2. Those
+In examples/orders.txt, worker 3 dies holding a message that was joined from inputs 1 and 2. Those
 two are replayed, inputs 3 and 4 aren't, and each output is written once. This is part of the result:
 
     Input 2
       attempt 1, from tick 1 on tracker 2: given up at tick 40
       └─ #2 items "ann:jam" on worker 2: finished at tick 7
          └─ #10 pack "ann:jam" on worker 3: joined at tick 13
-            └─ #13 label "ann:jam+ann:tea" on worker 2 (shared with input 1): LOST
+            └─ #13 label "ann:jam+ann:tea" on worker 3 (shared with input 1): LOST
       attempt 2, from tick 40 on tracker 2: acknowledged at tick 59
       └─ #17 items "ann:jam" on worker 3: finished at tick 45
          └─ #18 pack "ann:jam" on worker 3: had its join rebuilt at tick 50
-            └─ #21 label "ann:jam+ann:tea" on worker 1: finished at tick 53
+            └─ #21 label "ann:jam+ann:tea" on worker 3: finished at tick 53
                └─ #24 output "ANN:JAM+ANN:TEA": written at tick 56
 
     Deaths and replays
-      tick 17: worker 2 died
-      tick 23: worker 2 restarted
-      tick 40: input 1 replayed, as #13 was lost with worker 2
-      tick 40: input 2 replayed, as #13 was lost with worker 2
+      tick 17: worker 3 died
+      tick 23: worker 3 restarted
+      tick 40: input 1 replayed, as #13 was lost with worker 3
+      tick 40: input 2 replayed, as #13 was lost with worker 3
 
 The same scenario and `--seed` always give the same run. The exit code is 0 if every input was
 acknowledged, 1 if some are left waiting at a join, 2 for a bad scenario or option, 3 if the result
@@ -67,6 +67,12 @@ worker processes one message in each.
 | `join N wait TICKS` | The same, but a smaller group goes once its first message has waited that long. This can go with `by` |
 
 In a stage, quote a TEXT as you would in a shell, as in `split ", "`.
+
+## Which worker gets a message
+Messages for a join or a `unique` go by key. Each sender deals its messages for all the other stages to
+the workers in turn, in the order that it makes them, going from the last worker back to worker 1.
+Messages for a join, a `unique` or the output use up no turn. The source begins with worker 1. A worker
+begins with itself, and does so again after each restart.
 
 ## Failures and retries
 A failed message has no children, and fails each attempt that it descends from. An attempt ends once,
@@ -178,7 +184,7 @@ pipelines of every operation, with random networks, deaths and retry policies, a
 history twice:
 - src/audit.tests works out the families without trusting the trackers, for every rule but 5, 10 and 11.
   If a replay is blamed on a report or a message that didn't get through, it must really have been
-  dropped. No tracker may ask after a message twice.
+  dropped. No tracker may ask after a message twice, and every sender has to deal in turn.
 - src/ledger.tests follows a plain model of the stages, for rule 5. No output is written twice, and
   all of an input's outputs are written by the time that it's acknowledged. It also works out which
   messages should fail, which are duplicates, and what the dead letters should list, for rule 11.

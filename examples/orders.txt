@@ -11,4 +11,4 @@ input ann:jam
 input bo:egg
 input cy:fig, cy:nut
 
-kill worker 2 at 17
+kill worker 3 at 17

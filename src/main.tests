@@ -47,10 +47,10 @@ test "the README's example" with scenarios {
     expect result.exit_code == 0
     expect result.stdout.contains("""
       Deaths and replays
-        tick 17: worker 2 died
-        tick 23: worker 2 restarted
-        tick 40: input 1 replayed, as #13 was lost with worker 2
-        tick 40: input 2 replayed, as #13 was lost with worker 2
+        tick 17: worker 3 died
+        tick 23: worker 3 restarted
+        tick 40: input 1 replayed, as #13 was lost with worker 3
+        tick 40: input 2 replayed, as #13 was lost with worker 3
 
       Final outputs
         "CY:FIG+CY:NUT"
@@ -69,17 +69,17 @@ test "a replay's reason tells a dropped report from a message that was never del
     expect finished.contains(`#2 cut "jumps over" on worker 2: finished`)
     expect finished.contains("input 2 replayed, as the report on #2 was lost with worker 2")
 
-    undelivered = run_command("storm.txt --seed 20").stdout
-    expect undelivered.lines().any(line => line.contains("#26 ") and line.ends_with(": LOST"))
-    expect undelivered.contains("input 2 replayed, as #26 was lost with its sender, worker 4")
+    undelivered = run_command("storm.txt --seed 1415").stdout
+    expect undelivered.lines().any(line => line.contains("#16 ") and line.ends_with(": LOST"))
+    expect undelivered.contains("input 2 replayed, as #16 was lost with its sender, worker 2")
   })
 }
 
 test "a message isn't said to be lost with a holder that only died later" with scenarios {
   with_tool(() => {
     late_kills = [1, 2, 3, 4].map(number => "kill worker {number} at 900\n").join("")
-    printed = run_command("--seed 20", input: concat([storm, late_kills])).stdout
-    expect printed.contains("input 2 replayed, as #26 was lost with its sender, worker 4")
+    printed = run_command("--seed 1415", input: concat([storm, late_kills])).stdout
+    expect printed.contains("input 2 replayed, as #16 was lost with its sender, worker 2")
   })
 }
 

@@ -157,7 +157,7 @@ test "losing a rebuilt copy of a joined message doesn't replay a partner that ha
     },
     inputs: ["a", "b"],
     network: steady,
-    kills: [Kill { node: :tracker(0), tick: 4 }, Kill { node: :worker(1), tick: 11 }],
+    kills: [Kill { node: :tracker(0), tick: 4 }, Kill { node: :worker(0), tick: 11 }],
   })
 
   expect result.situations().has("rebuilt") and result.situations().has("lost with its holder")
