@@ -169,6 +169,18 @@ test "a scenario that can't be read gives exit code 2" with scenarios {
   })
 }
 
+test "a stage that nothing sends to is refused, unless there's another mistake" with scenarios {
+  with_tool(() => {
+    skipped = "stage a upper -> output\nstage check fail X\nstage last lower\ninput x\n"
+    expect run_command("", input: skipped) == refusal("line 2: no stage sends to 'check'")
+    expect run_command("", input: skipped + "kill worker 4 at 1")
+      == refusal("line 5: there's no worker 4")
+
+    misspelled = "stage a upper -> output\nstage b lower -> chek\nstage check fail X\ninput x\n"
+    expect run_command("", input: misspelled) == refusal("line 2: no later stage is called 'chek'")
+  })
+}
+
 test "a bad option gives exit code 2" with scenarios {
   with_tool(() => {
     result = run_command("orders.txt --seed many")
