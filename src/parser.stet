@@ -34,6 +34,8 @@ type Draft {
 }
 
 pub fn parse(text: Str) -> Scenario {
+  claim if succeeds { skips_none(result.pipeline.stages) }
+
   var draft = Draft {}
   for index, line in text.trim_prefix("\u{feff}").lines() {
     draft.read_line(line.trim_start(), index + 1) catch mistake {
@@ -42,6 +44,13 @@ pub fn parse(text: Str) -> Scenario {
   }
 
   draft.finish()
+}
+
+// Each stage has an earlier one that sends to it, so there's a way from the first to every other.
+spec fn skips_none(stages: [Stage]) -> Bool {
+  every later in 1..stages.size {
+    any earlier in 0..later { stages[earlier].next.has(:stage(later)) }
+  }
 }
 
 fn Draft.read_line(edit self, text: Str, line: Int) {

@@ -121,3 +121,28 @@ test "a retry setting may be given only once" {
 }
 
 test "a pipeline needs a stage" { expect parse("input a") fails Invalid { line: none, .. } }
+
+fn fault_in(text: Str) -> Invalid? {
+  _ = parse(text) catch invalid { return invalid }
+  none
+}
+
+// This tries every way to connect four stages, and follows a message from the first.
+test "a pipeline is refused exactly if a stage would be skipped, and the earliest is named" {
+  var text = "# Stage 0 is on line 2.\n", reached = Set.of([0])
+  for index in 0..4 {
+    listed = List.filled_by(4 - index, at => index + 1 + at).filter(_ => each(false, true))
+    names = listed.map(later => if later == 4 { "output" } else { "s{later}" })
+    text.add("stage s{index} upper {if listed.is_empty() { "" } else { "->" }} {names.join(" ")}\n")
+    if reached.has(index) {
+      reached.extend(if listed.is_empty() { [index + 1] } else { listed })
+    }
+  }
+
+  if [1, 2, 3].first_where(index => not reached.has(index)) is some(skipped) {
+    expect fault_in(text)
+      == Invalid { line: skipped + 2, message: "no stage sends to 's{skipped}'" }
+  } else {
+    expect fault_in(text) is none
+  }
+}
