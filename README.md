@@ -68,6 +68,9 @@ worker processes one message in each.
 
 In a stage, quote a TEXT as you would in a shell, as in `split ", "`.
 
+A scenario is refused if nothing sends to some stage other than the first. The earliest such stage is
+named, as in `line 2: no stage sends to 'check'`, but any other mistake is reported before it.
+
 ## Which worker gets a message
 Messages for a join or a `unique` go by key. Each sender deals its messages for all the other stages to
 the workers in turn, in the order that it makes them, going from the last worker back to worker 1.
@@ -125,6 +128,9 @@ src/role.stet says what each kind of node does, and src/simulation.stet runs the
 A *piece* is what a message is, whichever attempt made it, so a replay's copy of a message is the same
 piece. A message is *open* if its tracker has heard of it, but not that it has finished. A *verdict* is
 a tracker's word that an attempt is complete, has failed or needs a replay.
+
+It's proved that in a scenario which is accepted, every stage but the first has an earlier one that
+sends to it. Which stage a refusal names is only tested.
 
 Each of these is proved for one part of one node, whatever it's given:
 - **Completion.** A tracker calls an attempt complete exactly when it has no verdict yet, and its own
@@ -191,5 +197,5 @@ history twice:
   For rule 10, it compares the keys of the final outputs.
 
 One more test delays packets past the news of their sender's death, which the simulated network never
-does, and allows the extra replays that this causes. Reading a scenario, drawing the trees and the
-exit codes are only tested too.
+does, and allows the extra replays that this causes. The rest of reading a scenario, drawing the
+trees and the exit codes are only tested too.

@@ -107,6 +107,11 @@ fn Draft.finish(self) -> Scenario {
     fail Invalid { line: written.line, message: "there's no {written.kill.node}" }
   }
 
+  if first_skipped(pipeline.stages) is some(index) {
+    skipped = @stages.value_at(index)
+    fail Invalid { line: skipped.line, message: "no stage sends to '{skipped.name}'" }
+  }
+
   kills = @kills.map(written => written.kill)
   Scenario { pipeline, inputs: @inputs, spacing: @spacing, network: @network, kills }
 }
@@ -127,6 +132,24 @@ fn Draft.stage_at(self, index: Size) -> Stage {
   }
 
   Stage { name: written.name, operation: written.operation, next }
+}
+
+fn first_skipped(stages: [Stage]) -> Size? {
+  claim (result is none) == skips_none(stages)
+
+  var reached = Set.of([Target.stage(0)])
+  for index, stage in stages {
+    invariant skips_none(stages[..index])
+    invariant every target: Target {
+      reached.has(target)
+        == (target == :stage(0) or any earlier in 0..index { stages[earlier].next.has(target) })
+    }
+
+    if not reached.has(:stage(index)) { return index }
+    reached.extend(stage.next)
+  }
+
+  none
 }
 
 // Also returns the words that follow the operation.

@@ -13,14 +13,18 @@ test "a scenario with every instruction" {
     backoff 6
     timeout 1
 
-    stage items split ", " -> pack output
+    stage items split ", " -> arrows pack output
     stage arrows split "->"
     stage pack join 2 wait 30 by :
       input it's #1,  really
     input
     """
   stages = [
-    Stage { name: "items", operation: :transform(:split(", ")), next: [:stage(2), :output] },
+    Stage {
+      name: "items",
+      operation: :transform(:split(", ")),
+      next: [:stage(1), :stage(2), :output],
+    },
     Stage { name: "arrows", operation: :transform(:split("->")), next: [:stage(2)] },
     Stage {
       name: "pack",
