@@ -111,3 +111,40 @@ test "an input that waits at a join times out, and both of its attempts are join
          └─ #4 output "a+b" (shared with input 1): written at tick 15
     """
 }
+
+// Reads a list such as "1-3, 5" back, and expects that no three numbers in it could be a range.
+fn read_back(list: Str) -> List<Int> {
+  var numbers = List<Int>(), piece_of = List<Int>()
+  for at, piece in list.split_text(", ").list() {
+    ends = piece.split('-').map(digits => digits.to_int() else panic("it's a number"))
+    expect ends is [_] or (ends is [first, last] and last - first >= 2)
+    for number in ends[0]..=ends[ends.size - 1] {
+      numbers.push(number)
+      piece_of.push(at)
+    }
+  }
+
+  for at in 2..numbers.size {
+    if numbers[at] == numbers[at - 2] + 2 { expect piece_of[at] == piece_of[at - 2] }
+  }
+
+  numbers
+}
+
+// Each input goes into one of two groups, in every possible way.
+test "whoever is in a group, each tree names just the others, as briefly as ranges allow" {
+  keys = List.filled_by(8, _ => each("a", "b"))
+  inputs = keys.map(key => "input {key}\n").join("")
+  for at, tree in drawing("stage pack join 9 by : wait 50\n{inputs}").split_text("\n\n").list() {
+    others = List
+      .filled_by(keys.size, other => other + 1)
+      .filter(other => other != at + 1 and keys[other - 1] == keys[at])
+    if others.is_empty() {
+      expect not tree.contains("shared")
+    } else {
+      start = if others.size == 1 { " (shared with input " } else { " (shared with inputs " }
+      rest = tree.cut_text(start).1 else panic("the partners are named")
+      expect read_back(rest.cut(')').0) == others
+    }
+  }
+}
