@@ -30,6 +30,9 @@ two are replayed, inputs 3 and 4 aren't, and each output is written once. This i
       tick 40: input 1 replayed, as #13 was lost with worker 3
       tick 40: input 2 replayed, as #13 was lost with worker 3
 
+After "shared with", each run of three or more consecutive numbers is shortened to its ends, as in
+`(shared with inputs 1-4, 6, 7, 9-1000)`.
+
 The same scenario and `--seed` always give the same run. The exit code is 0 if every input was
 acknowledged, 1 if some are left waiting at a join, 2 for a bad scenario or option, 3 if the result
 couldn't be printed, and 4 if some inputs were set aside and none is left waiting. A closed pipe, as

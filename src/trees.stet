@@ -3,6 +3,7 @@ import json
 import ./genealogy { AttemptRecord, Genealogy }
 import ./pipeline { Pipeline }
 import ./protocol { Message, MessageId }
+import ./spans { Spans }
 import ./step { Outcome }
 
 table verb(outcome: Outcome) -> Str {
@@ -97,10 +98,11 @@ fn describe(message: Message, pipeline: Pipeline) -> Text {
 }
 
 fn partners_note(message: Message, input: Size) -> Text {
-  var others =
-    message.families.map(attempt => Int(attempt.input)).filter(other => other != input).sorted()
-  others.dedup()
-  if others.is_empty() { return "" }
-  noun = if others.size == 1 { "input" } else { "inputs" }
-  " (shared with {noun} {others.map(other => "{other + 1}").join(", ")})"
+  inputs = message.families.map(attempt => attempt.input + 1)
+  others = Spans.of(inputs.filter(other => other != input + 1))
+  match others.count() {
+    0 => ""
+    1 => " (shared with input {others})"
+    else => " (shared with inputs {others})"
+  }
 }
