@@ -1,6 +1,6 @@
 #!/usr/bin/env bash
 # Times the built program, $PROGRAM, on batches that gather many attempts. It compares processor
-# times with each other, so the speed and the load of the machine don't matter.
+# times with each other, so the speed and the load of the machine matter little.
 set -eu
 export LC_ALL=C
 
@@ -36,3 +36,23 @@ expect_summary '300 of 300 inputs acknowledged, 112,050 replays, 1 output'
 expect_within $((12 * unfilled)) \
   'timeout 600 / spacing 1000 / retries 1000 / stage batch join 500' 500
 expect_summary '500 of 500 inputs acknowledged, 207,750 replays, 1 output'
+
+# Eight times the attempts should take about eight times as long. Work on all of a message's
+# attempts, done for each of them, would make that 64. These runs are short enough for a burst of
+# load to upset them, so the best of three counts.
+expect_steady_growth() {
+  for _ in 1 2 3; do
+    small=$(cost "timeout 60 / retries 125 / stage a join 1000 wait 7500 $1" 30)
+    large=$(cost "timeout 60 / retries 1000 / stage a join 1000 wait 60000 $1" 30)
+    [ "$large" -gt $((24 * small)) ] || return 0
+  done
+  echo "a batch $1: eight times the attempts took $large ms, against $small"
+  exit 1
+}
+
+# Every kind of stage follows the batch, and so handles messages that have all of its attempts.
+expect_steady_growth '-> output'
+expect_steady_growth '/ stage b fail +'
+expect_steady_growth '/ stage b fail + first 1 / stage c unique'
+expect_steady_growth '/ stage b split 7 / stage c join 2 wait 5'
+expect_steady_growth '-> b b / stage b unique / stage c join 2 wait 5'
