@@ -2,6 +2,7 @@
 import ./history { Cause, Entry }
 import ./protocol { Attempt, Life, Message, MessageId }
 import ./source { Failure }
+import ./spans { Spans }
 import ./step { Step }
 
 pub type Fate = finished(tick: Int, read Step) | waiting | lost
@@ -19,6 +20,9 @@ pub type Ending = acknowledged(tick: Int) | replayed(tick: Int, Cause) | failed(
 
 pub type Genealogy {
   members: Map<MessageId, Member> = Map(),  // In the order that they were made.
+  // The numbers of the inputs in each message that a new group made. They're gathered once, since
+  // such a message is drawn in the tree of every attempt that it descends from.
+  pub readonly sharers: Map<MessageId, Spans> = Map(),
   pub readonly attempts_by_input: List<List<AttemptRecord>> = [],
   pub readonly set_aside: Set<Size> = Set(),    // These are inputs.
   pub readonly deaths: Map<Life, Int> = Map(),  // The tick at which each life ended.
@@ -51,6 +55,9 @@ pub fn Genealogy.of(history: [Entry]) -> Genealogy {
 
         for child in step.created {
           genealogy.members[child.id] = Member { message: child, fate: :lost }
+          if step.outcome == :joined {
+            genealogy.sharers[child.id] = Spans.of(child.families.map(attempt => attempt.input + 1))
+          }
         }
       }
       :held(id) => if not genealogy.deaths.has(id.holder) { genealogy.members[id].fate = :waiting }

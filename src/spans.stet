@@ -19,6 +19,21 @@ pub fn Spans.of(numbers: [Int]) -> Spans {
   Spans { spans }
 }
 
+pub fn Spans.without(self, number: Int) -> Spans {
+  var spans = List<Span>()
+  for span in @spans {
+    if span.first < number {
+      spans.push(Span { ..span, last: min(span.last, number - 1) })
+    }
+
+    if span.last > number {
+      spans.push(Span { ..span, first: max(span.first, number + 1) })
+    }
+  }
+
+  Spans { spans }
+}
+
 pub fn Spans.count(self) -> Int { @spans.sum(span => span.last - span.first + 1) }
 
 // As in "1-4, 6, 7, 9".

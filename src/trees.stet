@@ -3,7 +3,6 @@ import json
 import ./genealogy { AttemptRecord, Genealogy }
 import ./pipeline { Pipeline }
 import ./protocol { Message, MessageId }
-import ./spans { Spans }
 import ./step { Outcome }
 
 table verb(outcome: Outcome) -> Str {
@@ -43,7 +42,7 @@ fn heading(record: AttemptRecord) -> Text {
 }
 
 // A message that's still to be drawn.
-data Branch { id: MessageId, indent: Text, is_last: Bool, is_joined: Bool }
+data Branch { id: MessageId, indent: Text, is_last: Bool }
 
 // This keeps its own stack, since a tree is as deep as the user's pipeline is long.
 fn draw_attempt<E>(
@@ -53,9 +52,7 @@ fn draw_attempt<E>(
   print: fn(Str) fails E,
 ) {
   var drawn = Set<MessageId>()
-  var stack: List<Branch> = [
-    Branch { id: record.first, indent: "  ", is_last: true, is_joined: false },
-  ]
+  var stack: List<Branch> = [Branch { id: record.first, indent: "  ", is_last: true }]
   while stack.pop() is some(branch) {
     start =
       "{branch.indent}{if branch.is_last { "└─" } else { "├─" }} #{genealogy.number(branch.id)}"
@@ -67,12 +64,7 @@ fn draw_attempt<E>(
     }
 
     member = genealogy.member(branch.id)
-    partners = if branch.is_joined {
-      partners_note(member.message, record.attempt.input)
-    } else {
-      ""
-    }
-
+    partners = partners_note(branch.id, record.attempt.input, genealogy)
     line = "{start} {describe(member.message, pipeline)}{partners}"
     match member.fate {
       :lost => print("{line}: LOST")
@@ -82,7 +74,7 @@ fn draw_attempt<E>(
         indent = "{branch.indent}{if branch.is_last { "   " } else { "│  " }}"
         for at, child in reverse step.created {
           is_last = at + 1 == step.created.size
-          stack.push(Branch { id: child.id, indent, is_last, is_joined: step.outcome == :joined })
+          stack.push(Branch { id: child.id, indent, is_last })
         }
       }
     }
@@ -97,9 +89,9 @@ fn describe(message: Message, pipeline: Pipeline) -> Text {
   }
 }
 
-fn partners_note(message: Message, input: Size) -> Text {
-  inputs = message.families.map(attempt => attempt.input + 1)
-  others = Spans.of(inputs.filter(other => other != input + 1))
+fn partners_note(id: MessageId, input: Size, genealogy: Genealogy) -> Text {
+  sharers = genealogy.sharers.get(id) else return ""
+  others = sharers.without(input + 1)
   match others.count() {
     0 => ""
     1 => " (shared with input {others})"
