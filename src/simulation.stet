@@ -14,8 +14,9 @@ pub data Traffic { sent: Size = 0, dropped: Size = 0, repeated: Size = 0 }
 
 type Happening = delivery(Packet) | timer(Life, Timer) | kill(Node) | restart(Node)
 
-// `order` keeps the happenings of one tick in the order that they were scheduled.
-data Scheduled { tick: Int, order: Size, happening: Happening }
+// `order` keeps the happenings of one tick in the order that they were scheduled. The happening is
+// boxed since it's large, and the agenda moves an entry many times.
+data Scheduled { tick: Int, order: Size, happening: Box<Happening> }
 
 fn is_earlier(a: Scheduled, b: Scheduled) -> Bool { (a.tick, a.order) < (b.tick, b.order) }
 
@@ -56,7 +57,7 @@ fn World.new(scenario: Scenario, seed: Int) -> World {
 fn World.advance(edit self) -> Happening? {
   Scheduled { tick, happening, .. } = try @agenda.pop(is_earlier)
   @now = tick
-  happening
+  take happening.value
 }
 
 fn World.finish(take self) -> Run {
@@ -65,7 +66,10 @@ fn World.finish(take self) -> Run {
 }
 
 fn World.schedule(edit self, delay: Int, take happening: Happening) {
-  @agenda.push(Scheduled { tick: @now + delay, order: @scheduled_count, happening }, is_earlier)
+  @agenda.push(
+    Scheduled { tick: @now + delay, order: @scheduled_count, happening: Box.of(happening) },
+    is_earlier,
+  )
   @scheduled_count += 1
 }
 
