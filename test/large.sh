@@ -109,3 +109,13 @@ awk 'BEGIN {
 }' > displaced
 check_dead_letters displaced \
   '10,000 of 20,000 inputs acknowledged, 20,000 replays, 0 outputs, 10,000 set aside'
+
+# A batch of 1,000 is split and joined again, so each pair is shared by all of the inputs.
+{
+  printf 'stage batch join 1000\nstage unpack split +\nstage pair join 2\n'
+  seq 1000 | sed 's/^/input /'
+} > batch
+"$PROGRAM" batch > batch.printed
+[ "$(grep -cF '(shared with inputs 1-4, 6-1000)' batch.printed)" = 501 ] \
+  || { echo "batch: expected input 5 to share the batch and 500 pairs with all the rest"; exit 1; }
+[ "$(wc -c < batch.printed)" -lt 150000000 ] || { echo "batch: it printed too much"; exit 1; }
