@@ -167,6 +167,10 @@ Each of these is proved for one part of one node, whatever it's given:
   each key, and every copy of that piece, and sends the same text to each next stage. It drops the rest
   as duplicates, with no children. No other kind of stage drops a duplicate. The rule that chooses a
   worker gives the same one for equal keys, but that messages go there is only tested.
+- **Turns.** A message uses up one of its sender's turns exactly if it's for a stage that's neither a
+  join nor a `unique`, and it's addressed to the worker whose turn that is. The turns begin and go round
+  as described above, and however many there have been, no worker has had two more than another. That a
+  node takes them in the order that it makes its messages, and over its whole life, is only tested.
 - **Restarts.** A worker's own restart step keeps its saved groups and keys, and clears all its other
   work. That a node which died comes back through that step, and so still has them, is only tested.
 - **The sink,** which keeps the final outputs, never writes a piece twice, and a message only finishes

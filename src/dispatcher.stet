@@ -6,7 +6,11 @@ import ./roster { Roster }
 
 pub type Dispatcher { maker: Life, pub readonly last_serial: Size = 0, turns_taken: Size = 0 }
 
-pub fn Dispatcher.new(maker: Life) -> Dispatcher { Dispatcher { maker } }
+pub fn Dispatcher.new(maker: Life) -> Dispatcher {
+  claim result.maker == maker and result.turns_taken == 0
+
+  Dispatcher { maker }
+}
 
 pub fn Dispatcher.address(
   edit self,
@@ -52,6 +56,10 @@ fn worker_in_turn(sender: Node, turn: Size, workers: NodeCount) -> Size {
 // At a join or a `unique`, a key always goes to the same worker, which has it on disk. Returns none
 // if any worker will do.
 fn fixed_holder(payload: Payload, pipeline: Pipeline) -> Node? {
+  claim (result is none)
+    == (payload.target is :stage(index)
+      and pipeline.stages.get(index)?.operation is some(:transform(_) | :check(_)))
+
   :stage(index) = payload.target else return :sink
   stage = pipeline.stages[index]
   key = match stage.operation {
@@ -73,5 +81,58 @@ pub proof fn duplicates_meet(a: Payload, b: Payload, pipeline: Pipeline) {
     and pipeline.stages.get(index)?.operation is some(:unique(rule))
     and rule.key(a.text) == rule.key(b.text)
 
-  claim fixed_holder(a, pipeline) is some(node) and fixed_holder(b, pipeline) == node
+  claim fixed_holder(a, pipeline) == fixed_holder(b, pipeline)
+}
+
+// The source begins with worker 1 and a worker with itself, and the first follows the last.
+pub proof fn turns_go_round(sender: Node, turn: Size, next_turn: Size, workers: NodeCount) {
+  require next_turn == turn + 1
+
+  claim worker_in_turn(:source, 0, workers) == 0
+  claim if sender is :worker(index) and index < workers {
+    worker_in_turn(sender, 0, workers) == index
+  }
+
+  claim worker_in_turn(sender, next_turn, workers)
+    == if worker_in_turn(sender, turn, workers) == workers - 1 {
+      0
+    } else {
+      worker_in_turn(sender, turn, workers) + 1
+    }
+}
+
+// How many of a sender's first `turns` turns went to this worker.
+spec fn share(worker: Int, sender: Node, turns: Size, workers: NodeCount) -> Int {
+  if turns == 0 { return 0 }
+  share(worker, sender, turns - 1, workers)
+    + if worker_in_turn(sender, turns - 1, workers) == worker { 1 } else { 0 }
+}
+
+// However many turns a sender has taken, no worker has had two more than another.
+pub proof fn turns_are_fair(a: Size, b: Size, sender: Node, turns: Size, workers: NodeCount) {
+  require a < workers and b < workers
+
+  claim share(a, sender, turns, workers) < share(b, sender, turns, workers) + 2
+
+  shares_differ_by_lap(a, b, sender, turns, workers)
+}
+
+// Two workers' shares only differ by which of them the first lap skipped, and which of them the
+// latest lap has passed.
+proof fn shares_differ_by_lap(a: Size, b: Size, sender: Node, turns: Size, workers: NodeCount) {
+  require a < workers and b < workers
+
+  spec first = worker_in_turn(sender, 0, workers)
+  spec next = worker_in_turn(sender, turns, workers)
+  claim share(a, sender, turns, workers) + one_if_before(a, first) - one_if_before(a, next)
+    == share(b, sender, turns, workers) + one_if_before(b, first) - one_if_before(b, next)
+
+  if turns > 0 {
+    shares_differ_by_lap(a, b, sender, turns - 1, workers)
+    turns_go_round(sender, turns - 1, turns, workers)
+  }
+}
+
+spec fn one_if_before(worker: Int, other: Int) -> Int {
+  if worker < other { 1 } else { 0 }
 }
