@@ -129,6 +129,8 @@ proof fn shares_differ_by_lap(a: Size, b: Size, sender: Node, turns: Size, worke
 
   if turns > 0 {
     shares_differ_by_lap(a, b, sender, turns - 1, workers)
+
+    // The last turn added one to a single share, and moved `next` past that worker.
     turns_go_round(sender, turns - 1, turns, workers)
   }
 }
