@@ -1,7 +1,10 @@
 # Notes
 
 ## Open questions about the spec
-None.
+- **Should a duplicate be listed if the first message is left waiting at a join?** Here it isn't, since
+  only an input that's set aside has a dead letter. In `stage once unique by : / stage pair join 2 /
+  input 7:a / input 7:b`, one input is acknowledged and nothing is written for the key. The trees show
+  it, and the exit code is 1. With a `timeout`, the waiting input is set aside and lists the duplicate.
 
 ### Settled
 The owner has accepted these seven answers as they stand.
@@ -90,5 +93,5 @@ The owner has accepted these seven answers as they stand.
 - A set-aside input's message may stay at a join for ever. That input doesn't count as left waiting.
 - An input contributed to all that was made from a group that it's in, through any later splits and
   joins. A duplicate contributes to nothing.
-- A duplicate is a duplicate of the first message with its key, and not of other duplicates. So a
-  set-aside input whose own message was dropped lists nothing for that key.
+- A duplicate is a duplicate of the first message with its key, and not of other duplicates. So a dead
+  letter only lists a key's duplicates if its input contributed to that first message.

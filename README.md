@@ -133,7 +133,7 @@ piece. A message is *open* if its tracker has heard of it, but not that it has f
 a tracker's word that an attempt is complete, has failed or needs a replay.
 
 It's proved that in a scenario which is accepted, every stage but the first has an earlier one that
-sends to it. Which stage a refusal names is only tested.
+sends to it. That such a scenario isn't refused, and which stage a refusal names, are only tested.
 
 Each of these is proved for one part of one node, whatever it's given:
 - **Completion.** A tracker calls an attempt complete exactly when it has no verdict yet, and its own
@@ -168,9 +168,9 @@ Each of these is proved for one part of one node, whatever it's given:
   as duplicates, with no children. No other kind of stage drops a duplicate. The rule that chooses a
   worker gives the same one for equal keys, but that messages go there is only tested.
 - **Turns.** A message uses up one of its sender's turns exactly if it's for a stage that's neither a
-  join nor a `unique`, and it's addressed to the worker whose turn that is. The turns begin and go round
-  as described above, and however many there have been, no worker has had two more than another. That a
-  node takes them in the order that it makes its messages, and over its whole life, is only tested.
+  join nor a `unique`, and then it's addressed to the worker whose turn that is. The turns begin and go
+  round as described above, and however many there have been, no worker has had two more than another.
+  That a node takes them in the order that it makes its messages, and over its whole life, is only tested.
 - **Restarts.** A worker's own restart step keeps its saved groups and keys, and clears all its other
   work. That a node which died comes back through that step, and so still has them, is only tested.
 - **The sink,** which keeps the final outputs, never writes a piece twice, and a message only finishes
