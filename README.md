@@ -98,9 +98,8 @@ to, even one that a partner's attempt wrote later. This is part of the result of
 
 ## Duplicates
 Each `unique` stage remembers its own keys for the whole run, whoever dies, and compares them exactly.
-A duplicate ends `dropped as a duplicate`. It counts as finished, and contributes to no output. A
-replay's copy of the first message isn't a duplicate, so it's passed on again. An input that's set
-aside keeps its keys, so if its message failed further on, that key may have no output at all.
+A duplicate ends `dropped as a duplicate`. It counts as finished, and contributes to no output. For
+what replays and set-aside inputs do to a key, see "A key stays with its first message" in NOTES.md.
 
 After its `wrote` lines, a dead letter lists every message that was dropped as a duplicate of one that
 its input contributed to, with the stage that dropped it. That's so whichever input the duplicate came

@@ -145,8 +145,8 @@ test "losing a joined message replays both of its inputs" {
   expect result.replayed_inputs() == [0, 1] and result.texts() == ["ANN:JAM+ANN:TEA"]
 }
 
-// This is the first settled question in NOTES.md. The first input is replayed for its tracker's
-// death, and its copy of the joined message is lost after the second input has been acknowledged.
+// See "Rebuilt copies" in NOTES.md. The first input is replayed for its tracker's death,
+// and its copy of the joined message is lost after the second input has been acknowledged.
 test "losing a rebuilt copy of a joined message doesn't replay a partner that has had its own" {
   result = checked_run(Scenario {
     pipeline: Pipeline {
@@ -260,7 +260,7 @@ fn unique_then(operation: Operation, inputs: [Text]) -> Scenario {
   Scenario { pipeline: chain([:unique(UniqueRule {}), operation]), inputs, network: steady }
 }
 
-// This is the sixth settled question in NOTES.md.
+// See "A key stays with its first message" in NOTES.md.
 test "a retry of the first message with a key isn't dropped as its own duplicate" {
   result = checked_run(unique_then(:check(FailRule { text: "a", first: 1 }), ["a", "a"]))
   expect result.texts() == ["a"] and result.acknowledged_count() == 2
@@ -297,7 +297,7 @@ test "a retry passes on the same message as before, even if its duplicate now co
   expect passed.size == 2 and passed.all(text => result.texts() == [text])
 }
 
-// This is the seventh settled question in NOTES.md.
+// See "A key stays with its first message" in NOTES.md.
 test "an input that's set aside keeps its key" {
   result = checked_run(Scenario {
     ..unique_then(:check(FailRule { text: "a", first: 3 }), ["a", "a"]),
