@@ -19,7 +19,7 @@ pub fn JoinRule.key(self, text: Str) -> Text {
 pub data BatchKey { stage: Size, key: Text }
 
 // Names one batch, so that its alarm can't close a later one that has the same key.
-pub data Deadline { batch: BatchKey, opened_by: MessageId }
+pub data BatchId { key: BatchKey, opened_by: MessageId }
 
 // A group that's still filling. A piece counts once, however many attempts have brought it.
 type Batch { messages: List<Message> = [], texts: Map<Piece, Text> = Map() }
@@ -27,8 +27,8 @@ type Batch { messages: List<Message> = [], texts: Map<Piece, Text> = Map() }
 pub data Joined { parts: List<Message>, group: Size, text: Text }
 
 pub type Answer =
-  | opened(Deadline)  // It waits, as the first of its batch.
-  | held              // It waits with others.
+  | opened(BatchId)  // It waits, as the first of its batch.
+  | held             // It waits with others.
   | joined(Joined)
   | rebuilt(Joined)  // An earlier attempt's copy of it was joined, so it needs no partners.
   | already_joined   // The same, and each of its families has that joined message already.
@@ -133,17 +133,13 @@ pub fn Joiner.offer(edit self, message: Message, stage: Size, rule: JoinRule) ->
   batch.messages.push(message)
   batch.texts[payload.piece] = payload.text
   if batch.texts.size == rule.size { return :joined(@close(key)) }
-  if batch.messages.size == 1 {
-    :opened(Deadline { batch: key, opened_by: message.id })
-  } else {
-    :held
-  }
+  if batch.messages.size == 1 { :opened(BatchId { key, opened_by: message.id }) } else { :held }
 }
 
 // Joins whatever the batch has, unless it has filled up in the meantime.
-pub fn Joiner.on_deadline(edit self, deadline: Deadline) -> Joined? {
+pub fn Joiner.on_wait_over(edit self, id: BatchId) -> Joined? {
   claim if result is some(joined) {
-    identical(joined.parts, (old self).waiting(deadline.batch)) and @has_saved(joined)
+    identical(joined.parts, (old self).waiting(id.key)) and @has_saved(joined)
   }
 
   claim every piece: Piece {
@@ -153,7 +149,7 @@ pub fn Joiner.on_deadline(edit self, deadline: Deadline) -> Joined? {
   }
 
   claim every key: BatchKey {
-    if result is not none and key == deadline.batch {
+    if result is not none and key == id.key {
       @waiting(key).size == 0
     } else {
       identical(@waiting(key), (old self).waiting(key))
@@ -166,8 +162,8 @@ pub fn Joiner.on_deadline(edit self, deadline: Deadline) -> Joined? {
         or (result is some(joined) and joined.serves(group, attempt)))
   }
 
-  batch = try @batches.get(deadline.batch)
-  if batch.messages[0].id == deadline.opened_by { @close(deadline.batch) } else { none }
+  batch = try @batches.get(id.key)
+  if batch.messages[0].id == id.opened_by { @close(id.key) } else { none }
 }
 
 fn Joiner.close(edit self, key: BatchKey) -> Joined {

@@ -59,12 +59,12 @@ test "a group is rebuilt if even one of a message's families hasn't had it" {
   expect joiner.offer_pair(Message { ..message(2, "a:0", input: 0), families }) is :rebuilt(_)
 }
 
-test "a deadline closes its own batch, and not a later one" {
+test "the end of a wait closes its own batch, and not a later one" {
   var joiner = Joiner.new()
   :opened(first) = joiner.offer_pair(message(1, "a:1", input: 1)) else panic("it's the first")
   _ = joiner.offer_pair(message(2, "a:2", input: 2))
   :opened(second) = joiner.offer_pair(message(3, "a:3", input: 3)) else panic("it's the first")
-  expect joiner.on_deadline(first) is none
-  expect joiner.on_deadline(second)?.text == "a:3"
-  expect joiner.on_deadline(second) is none
+  expect joiner.on_wait_over(first) is none
+  expect joiner.on_wait_over(second)?.text == "a:3"
+  expect joiner.on_wait_over(second) is none
 }

@@ -40,7 +40,7 @@ pub fn Link.on_receipt(edit self, serial: Size) {
 }
 
 // Returns the packet if it has to be sent again.
-pub fn Link.on_timeout(edit self, serial: Size, roster: Roster) -> Packet? {
+pub fn Link.resend(edit self, serial: Size, roster: Roster) -> Packet? {
   // It only gives up on a packet whose recipient is dead.
   claim every other, packet in old @unconfirmed {
     roster.is_dead(packet.to)

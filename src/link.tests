@@ -7,10 +7,10 @@ test "a packet is sent again until its receipt comes, or its recipient dies" {
   first = link.send(letter)
   second = link.send(letter)
   expect first.to == worker(1) and first.receipt().to == worker(0)
-  expect link.on_timeout(first.serial, Roster.new()) == first
+  expect link.resend(first.serial, Roster.new()) == first
 
   link.on_receipt(first.receipt().serial)
-  expect link.on_timeout(first.serial, Roster.new()) is none
-  expect link.on_timeout(second.serial, after_death_of(2)) == second
-  expect link.on_timeout(second.serial, after_death_of(1)) is none
+  expect link.resend(first.serial, Roster.new()) is none
+  expect link.resend(second.serial, after_death_of(2)) == second
+  expect link.resend(second.serial, after_death_of(1)) is none
 }

@@ -23,7 +23,7 @@ pub fn Network.carry(self, edit rng: random.Rng) -> List<Int> {
 }
 
 // How long a sender waits for a receipt. It's longer than any round trip.
-pub fn Network.timeout(self) -> Int { 2 * @delay.longest + 1 }
+pub fn Network.resend_interval(self) -> Int { 2 * @delay.longest + 1 }
 
 test "packets are dropped, repeated and delayed about as often as was asked" {
   network = Network { delay: Delay { shortest: 2, longest: 4 }, loss: 20, repeat: 50 }

@@ -14,12 +14,17 @@ pub type Process {
   pub readonly role: Role,
   roster: Roster,
   link: Link,
-  timeout: Int,
+  resend_interval: Int,  // How many ticks to wait for a receipt. It's longer than any round trip.
 }
 
-// `timeout` is how many ticks to wait for a receipt.
-pub fn Process.new(life: Life, timeout: Int) -> Process {
-  Process { life, role: Role.new(life), roster: Roster.new(), link: Link.new(life), timeout }
+pub fn Process.new(life: Life, resend_interval: Int) -> Process {
+  Process {
+    life,
+    role: Role.new(life),
+    roster: Roster.new(),
+    link: Link.new(life),
+    resend_interval,
+  }
 }
 
 // Begins a node's next life with the supervisor's roster, and announces that to every other node.
@@ -32,7 +37,7 @@ pub fn Process.restart(edit self, roster: Roster, pipeline: Pipeline) -> List<Ef
   // The trackers are told last. Otherwise the replays that they ask for could be sent straight back
   // to the dead life, by nodes that haven't heard yet.
   @announce(pipeline.nodes().filter(node => node is not :tracker(_)))
-    + [Effect.set_timer(@timeout, :tell_trackers)]
+    + [Effect.set_timer(@resend_interval, :tell_trackers)]
 }
 
 fn Process.announce(edit self, audience: [Node]) -> List<Effect> {
@@ -58,7 +63,7 @@ pub fn Process.on_packet(edit self, packet: Packet, pipeline: Pipeline, now: Int
 
 pub fn Process.on_timer(edit self, timer: Timer, pipeline: Pipeline, now: Int) -> List<Effect> {
   match timer {
-    :resend(serial) => @transmit(@link.on_timeout(serial, @roster) else return [])
+    :resend(serial) => @transmit(@link.resend(serial, @roster) else return [])
     :tell_trackers => @announce(pipeline.nodes().filter(node => node is :tracker(_)))
     :alarm(alarm) => @perform(@role.on_alarm(alarm, pipeline, @roster, now))
   }
@@ -92,5 +97,5 @@ fn Process.perform(edit self, take actions: List<Action>) -> List<Effect> {
 
 fn Process.transmit(self, take packet: Packet) -> List<Effect> {
   serial = packet.serial
-  [:transmit(packet), :set_timer(@timeout, :resend(serial))]
+  [:transmit(packet), :set_timer(@resend_interval, :resend(serial))]
 }

@@ -1,7 +1,7 @@
 // What each kind of node does about each letter and alarm. It answers with actions, and knows
 // nothing of packets or of the simulation.
 import ./history { Cause, Event }
-import ./joiner { Deadline }
+import ./joiner { BatchId }
 import ./pipeline { Pipeline }
 import ./protocol { Attempt, Letter, Life }
 import ./roster { Roster }
@@ -18,7 +18,7 @@ pub type Alarm =
   | timeout(Attempt)
   | retry(Attempt, Failure)
   | work
-  | deadline(Deadline)
+  | wait_over(BatchId)  // This batch has waited as long as its join's `wait` allows.
 
 pub type Action = send(Letter) | set_alarm(ticks: Int, Alarm) | note(Event)
 
@@ -115,9 +115,9 @@ pub fn Role.on_alarm(
       if not worker.is_idle() { actions.push(work_next) }
       actions
     }
-    :deadline(deadline) => {
+    :wait_over(batch) => {
       :worker(worker) = edit self else misdelivered()
-      publish(worker.on_deadline(deadline, pipeline, roster))
+      publish(worker.on_wait_over(batch, pipeline, roster))
     }
   }
 }
@@ -182,7 +182,7 @@ fn follow_up(take progress: Progress) -> List<Action> {
   match take progress {
     :stepped(step) => publish(step)
     :held(id, none) => [:note(:held(id))]
-    :held(id, some((ticks, deadline))) => [:note(:held(id)), :set_alarm(ticks, :deadline(deadline))]
+    :held(id, some((ticks, batch))) => [:note(:held(id)), :set_alarm(ticks, :wait_over(batch))]
   }
 }
 

@@ -42,7 +42,7 @@ pub fn run(scenario: Scenario, seed: Int) -> Run {
 fn World.new(scenario: Scenario, seed: Int) -> World {
   var world = World { scenario, rng: random.new(seed) }
   for node in scenario.pipeline.nodes() {
-    world.running[Life { node }] = Process.new(Life { node }, scenario.network.timeout())
+    world.running[Life { node }] = Process.new(Life { node }, scenario.network.resend_interval())
   }
 
   for kill in scenario.kills { world.schedule(kill.tick, :kill(kill.node)) }

@@ -373,7 +373,11 @@ fn failing_scenario(seed: Int) -> Scenario {
   policy = RetryPolicy {
     retries: rng.below(4),
     backoff: [0, 1, 10][rng.below(3)],
-    timeout: if rng.chance(0.5) { rng.between(1, 8 * scenario.network.timeout()) } else { none },
+    timeout: if rng.chance(0.5) {
+      rng.between(1, 8 * scenario.network.resend_interval())
+    } else {
+      none
+    },
   }
 
   scenario.pipeline = Pipeline { ..scenario.pipeline, stages, policy }
@@ -536,7 +540,7 @@ test "the rules hold even if a packet is overtaken by the news of its sender's d
   var world = World.new(scenario, seed)
   while world.advance() is some(happening) {
     if happening is :delivery(_) and world.rng.chance(0.2) {
-      world.schedule(world.rng.below(10 * scenario.network.timeout()), happening)
+      world.schedule(world.rng.below(10 * scenario.network.resend_interval()), happening)
     } else {
       world.happen(happening)
     }

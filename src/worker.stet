@@ -2,7 +2,7 @@
 import ./deduplicator { Deduplicator }
 import ./dispatcher { Dispatcher }
 import ./inbox { Inbox }
-import ./joiner { Deadline, Joined, Joiner }
+import ./joiner { BatchId, Joined, Joiner }
 import ./pipeline { Pipeline }
 import ./protocol { Life, Message, MessageId, Node, Payload, Piece }
 import ./roster { Roster }
@@ -22,7 +22,7 @@ pub type Worker {
   }
 
 // A message that waits at a join stays unfinished, so its input is replayed if this worker dies.
-pub type Progress = stepped(Step) | held(MessageId, alarm: (Int, Deadline)?)
+pub type Progress = stepped(Step) | held(MessageId, alarm: (Int, BatchId)?)
 
 pub fn Worker.new(life: Life) -> Worker {
   Worker { node: life.node, dispatcher: Dispatcher.new(life) }
@@ -132,7 +132,7 @@ pub fn Worker.work(edit self, pipeline: Pipeline, roster: Roster) -> Progress? {
       :stepped(Step.new(:transformed, [message], children, edit @dispatcher, pipeline, roster))
     }
     :join(rule) => match @joiner.offer(message, index, rule) {
-      :opened(deadline) => :held(message.id, rule.wait.map(ticks => (Int(ticks), deadline)))
+      :opened(batch) => :held(message.id, rule.wait.map(ticks => (Int(ticks), batch)))
       :held => :held(message.id, none)
       :joined(joined) => :stepped(@pass_on(:joined, joined, index, pipeline, roster))
       :rebuilt(joined) => :stepped(@pass_on(:rebuilt, joined, index, pipeline, roster))
@@ -141,13 +141,8 @@ pub fn Worker.work(edit self, pipeline: Pipeline, roster: Roster) -> Progress? {
   }
 }
 
-pub fn Worker.on_deadline(
-  edit self,
-  deadline: Deadline,
-  pipeline: Pipeline,
-  roster: Roster,
-) -> Step? {
-  @pass_on(:joined, try @joiner.on_deadline(deadline), deadline.batch.stage, pipeline, roster)
+pub fn Worker.on_wait_over(edit self, batch: BatchId, pipeline: Pipeline, roster: Roster) -> Step? {
+  @pass_on(:joined, try @joiner.on_wait_over(batch), batch.key.stage, pipeline, roster)
 }
 
 fn Worker.pass_on(
