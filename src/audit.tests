@@ -23,7 +23,7 @@ pub fn Wire.record(edit self, packet: Packet) {
     :letter(:message(message)) => @messages.add(message.id)
     :letter(:report(report)) =>
       @reports.add(Descendant { attempt: report.attempt, id: report.finished })
-    :letter(:failure(message)) => @reports.add(message)
+    :letter(:message_failed(message)) => @reports.add(message)
     :letter(:inquiry(message)) => @inquiries.get_or_insert(message, Set()).add(packet.serial)
     else => {}
   }

@@ -58,12 +58,12 @@ fn worker_in_turn(sender: Node, turn: Size, workers: NodeCount) -> Size {
 fn fixed_holder(payload: Payload, pipeline: Pipeline) -> Node? {
   claim (result is none)
     == (payload.target is :stage(index)
-      and pipeline.stages.get(index)?.operation is some(:transform(_) | :check(_)))
+      and pipeline.stages.get(index)?.operation is some(:transform(_) | :fail(_)))
 
   :stage(index) = payload.target else return :sink
   stage = pipeline.stages[index]
   key = match stage.operation {
-    :transform(_) | :check(_) => return none
+    :transform(_) | :fail(_) => return none
     :join(rule) => rule.key(payload.text)
     :unique(rule) => rule.key(payload.text)
   }

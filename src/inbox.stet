@@ -1,7 +1,7 @@
 // Lets each message in at most once, and answers a tracker that asks whether one ever came.
 import ./protocol { Descendant, Letter, MessageId }
 
-pub type Status = arrived | given_up
+pub type Status = arrived | refused
 
 pub type Inbox { pub readonly statuses: Map<MessageId, Status> = Map() }
   // An answer is never taken back.
@@ -41,13 +41,13 @@ pub fn Inbox.on_inquiry(edit self, message: Descendant) -> List<Letter> {
   claim if (old @statuses).get(message.id) == :arrived {
     result.is_empty()
   } else {
-    result == [Letter.missing(message)] and @statuses.get(message.id) == :given_up
+    result == [Letter.missing(message)] and @statuses.get(message.id) == :refused
   }
 
   claim @is_same_but_for(old self, message.id)
 
-  match @statuses.get_or_insert(message.id, :given_up) {
+  match @statuses.get_or_insert(message.id, :refused) {
     :arrived => []
-    :given_up => [:missing(message)]
+    :refused => [:missing(message)]
   }
 }

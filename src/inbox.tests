@@ -7,7 +7,7 @@ test "a message is accepted once, and isn't missing afterward" {
   expect inbox.on_inquiry(Descendant { attempt: attempt(0), id: id(1) }) == []
 }
 
-test "a message that was given up is missing for all its families, even if it then comes" {
+test "a message that was refused is missing for all its families, even if it then comes" {
   var inbox = Inbox.new()
   for input in [0, 1] {
     asked = Descendant { attempt: attempt(input), id: id(1) }

@@ -108,7 +108,7 @@ fn Ledger.follow(edit self, step: Step, now: Int) {
 
 fn Ledger.should_fail(self, item: Item, attempt: Int) -> Bool {
   :stage(index) = item.target else return false
-  :check(rule) = @scenario.pipeline.stages[index].operation else return false
+  :fail(rule) = @scenario.pipeline.stages[index].operation else return false
   parts(item.text, rule.text).size > 1 and (rule.first is not some(last) or 1 <= attempt <= last)
 }
 
@@ -208,7 +208,7 @@ fn results(operation: Operation, texts: [Text], waited: Int) -> List<Text> {
       expect texts.size == 1
       transformed(transform, texts[0])
     }
-    :check(_) | :unique(_) => {
+    :fail(_) | :unique(_) => {
       expect texts.size == 1
       texts
     }

@@ -166,8 +166,8 @@ fn read_operation(words: [Text]) -> (Operation, [Text]) {
       (:unique(UniqueRule { key_end: read_separator(text) }), words[3..])
     ["unique", ..] => (:unique(UniqueRule {}), words[1..])
     ["fail", text, "first", count, ..] =>
-      (:check(FailRule { text, first: read_attempt_count(count) }), words[4..])
-    ["fail", text, ..] => (:check(FailRule { text }), words[2..])
+      (:fail(FailRule { text, first: read_attempt_count(count) }), words[4..])
+    ["fail", text, ..] => (:fail(FailRule { text }), words[2..])
     ["join", size, ..] => read_join(size, words[2..])
     else => fail expected(
       "words, upper, lower, split TEXT, prefix TEXT, keep TEXT, drop TEXT, unique, fail TEXT or join N"

@@ -53,8 +53,8 @@ test operation {
   "drop a"                   => :transform(:drop("a"))
   "unique"                   => :unique(UniqueRule { key_end: none })
   "unique by ': ' -> output" => :unique(UniqueRule { key_end: ": " })
-  "fail first"               => :check(FailRule { text: "first", first: none })
-  "fail a first 1 -> output" => :check(FailRule { text: "a", first: 1 })
+  "fail first"               => :fail(FailRule { text: "first", first: none })
+  "fail a first 1 -> output" => :fail(FailRule { text: "a", first: 1 })
   "join 3"                   => :join(JoinRule { size: 3, key_end: none, wait: none })
 }
 

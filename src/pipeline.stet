@@ -29,7 +29,7 @@ pub fn Pipeline.nodes(self) -> List<Node> {
 
 // Each result of a stage goes to all of `next`.
 pub data Stage { name: Text, operation: Operation, next: List<Target> }
-pub type Operation = transform(Transform) | join(JoinRule) | check(FailRule) | unique(UniqueRule)
+pub type Operation = transform(Transform) | join(JoinRule) | fail(FailRule) | unique(UniqueRule)
 
 pub type AttemptCount = Int where it >= 1
 

@@ -73,8 +73,8 @@ fn incident(entry: Entry, genealogy: Genealogy, pipeline: Pipeline) -> Text? {
   what = match entry.event {
     :died(life) => "{life.node} died"
     :restarted(life) => "{life.node} restarted"
-    :replayed(failed, cause) =>
-      "input {failed.input + 1} replayed, as {reason(failed, cause, entry.tick, genealogy)}"
+    :replayed(given_up, cause) =>
+      "input {given_up.input + 1} replayed, as {reason(given_up, cause, entry.tick, genealogy)}"
     :retried(failed, failure) =>
       "input {failed.input + 1} replayed, as {failure_reason(failure, genealogy, pipeline)}"
     :set_aside(failed, failure) =>
@@ -85,8 +85,8 @@ fn incident(entry: Entry, genealogy: Genealogy, pipeline: Pipeline) -> Text? {
   "tick {entry.tick}: {what}"
 }
 
-fn reason(failed: Attempt, cause: Cause, now: Int, genealogy: Genealogy) -> Text {
-  :lost(id) = cause else return "{failed.tracker.node} died"
+fn reason(given_up: Attempt, cause: Cause, now: Int, genealogy: Genealogy) -> Text {
+  :lost(id) = cause else return "{given_up.tracker.node} died"
   name = "#{genealogy.number(id)}"
   if genealogy.member(id).fate is :finished(_, _) {
     "the report on {name} was lost with {id.holder.node}"

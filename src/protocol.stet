@@ -53,13 +53,13 @@ pub data Descendant { attempt: Attempt, id: MessageId }
 pub type Letter =
   | message(Message)
   | report(Report)
-  | failure(Descendant)  // A worker tells a tracker that this failed, in place of a report.
-  | inquiry(Descendant)  // A tracker asks if this arrived before its maker died.
-  | missing(Descendant)  // It didn't arrive, and won't be accepted now.
-  | complete(Attempt)    // A tracker tells the source to acknowledge the input.
-  | replay(Descendant)   // A tracker asks the source to try again, since this was lost.
-  | failed(Descendant)   // A tracker tells the source that this failed, and its attempt with it.
-  | restarted(Notice)    // A node tells another that it has died and started again.
+  | message_failed(Descendant)  // A worker tells a tracker that this failed, in place of a report.
+  | inquiry(Descendant)         // A tracker asks if this arrived before its maker died.
+  | missing(Descendant)         // It didn't arrive, and won't be accepted now.
+  | complete(Attempt)           // A tracker tells the source to acknowledge the input.
+  | replay(Descendant)          // A tracker asks the source to try again, since this was lost.
+  | attempt_failed(Descendant)  // A tracker tells the source that this failed its attempt.
+  | restarted(Notice)           // A node tells another that it has died and started again.
 
 pub data Notice { started: Life, to: Life }
 
@@ -68,8 +68,8 @@ pub fn Letter.recipient(self) -> Life {
     :message(message) => message.id.holder
     :report(report) => report.attempt.tracker
     :inquiry(message) => message.id.holder
-    :failure(message) | :missing(message) => message.attempt.tracker
-    :complete(_) | :replay(_) | :failed(_) => source_life
+    :message_failed(message) | :missing(message) => message.attempt.tracker
+    :complete(_) | :replay(_) | :attempt_failed(_) => source_life
     :restarted(notice) => notice.to
   }
 }

@@ -56,7 +56,7 @@ pub fn Role.on_letter(
         []
       }
       :replay(lost) => replay(edit source, lost.attempt, :lost(lost.id), pipeline, roster, now)
-      :failed(message) =>
+      :attempt_failed(message) =>
         fail_attempt(edit source, message.attempt, :message(message.id), pipeline, roster, now)
       :restarted(_) => source.untracked(roster, now)
         .flat_map(attempt => replay(edit source, attempt, :tracker_died, pipeline, roster, now))
@@ -64,7 +64,7 @@ pub fn Role.on_letter(
     }
     :tracker(tracker) => send_all(match letter {
       :report(report) => tracker.on_report(report, roster)
-      :failure(message) => tracker.on_failure(message)
+      :message_failed(message) => tracker.on_message_failed(message)
       :missing(message) => tracker.on_missing(message)
       :restarted(_) => tracker.on_death(roster)
       else => misdelivered()
@@ -124,14 +124,14 @@ pub fn Role.on_alarm(
 
 fn replay(
   edit source: Source,
-  failed: Attempt,
+  given_up: Attempt,
   cause: Cause,
   pipeline: Pipeline,
   roster: Roster,
   now: Int,
 ) -> List<Action> {
-  start = source.replay(failed, pipeline, roster, now) else return []
-  [Action.note(:replayed(failed, cause))] + launch(start, pipeline)
+  start = source.replay(given_up, pipeline, roster, now) else return []
+  [Action.note(:replayed(given_up, cause))] + launch(start, pipeline)
 }
 
 fn fail_attempt(

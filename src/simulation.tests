@@ -262,7 +262,7 @@ fn unique_then(operation: Operation, inputs: [Text]) -> Scenario {
 
 // See "A key stays with its first message" in NOTES.md.
 test "a retry of the first message with a key isn't dropped as its own duplicate" {
-  result = checked_run(unique_then(:check(FailRule { text: "a", first: 1 }), ["a", "a"]))
+  result = checked_run(unique_then(:fail(FailRule { text: "a", first: 1 }), ["a", "a"]))
   expect result.texts() == ["a"] and result.acknowledged_count() == 2
 }
 
@@ -282,7 +282,7 @@ test "a retry passes on the same message as before, even if its duplicate now co
       pipeline: chain([
         :transform(:words),
         :unique(UniqueRule { key_end: ":" }),
-        :check(FailRule { text: "k", first: 2 }),
+        :fail(FailRule { text: "k", first: 2 }),
       ]),
       inputs: ["k:1 k:2"],
     },
@@ -300,7 +300,7 @@ test "a retry passes on the same message as before, even if its duplicate now co
 // See "A key stays with its first message" in NOTES.md.
 test "an input that's set aside keeps its key" {
   result = checked_run(Scenario {
-    ..unique_then(:check(FailRule { text: "a", first: 3 }), ["a", "a"]),
+    ..unique_then(:fail(FailRule { text: "a", first: 3 }), ["a", "a"]),
     spacing: 100,
   })
 
@@ -367,7 +367,7 @@ fn failing_scenario(seed: Int) -> Scenario {
     }
 
     is_replaced = stage.operation is :transform(_) and rng.chance(0.5)
-    Stage { ..stage, operation: if is_replaced { :check(rule) } else { stage.operation } }
+    Stage { ..stage, operation: if is_replaced { :fail(rule) } else { stage.operation } }
   })
 
   policy = RetryPolicy {
@@ -433,7 +433,7 @@ fn displacing_scenario(seed: Int) -> Scenario {
     random_unique(edit rng),
     random_operation(edit rng),
     random_unique(edit rng),
-    :check(FailRule { text: ["1", "a", "+"][rng.below(3)] }),
+    :fail(FailRule { text: ["1", "a", "+"][rng.below(3)] }),
   ]
   scenario.pipeline.stages = chain(operations).stages
   scenario

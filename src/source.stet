@@ -169,21 +169,21 @@ spec fn Source.has_failed(
 // Starts the next attempt at once, since a death spoiled this one.
 pub fn Source.replay(
   edit self,
-  lost: Attempt,
+  given_up: Attempt,
   pipeline: Pipeline,
   roster: Roster,
   now: Int,
 ) -> Start? {
-  claim (result is not none) == (old self).is_pending(lost, now)
+  claim (result is not none) == (old self).is_pending(given_up, now)
   claim if result is some(start) {
-    @has_followed(old self, lost, start, pipeline.policy.deadline(now))
+    @has_followed(old self, given_up, start, pipeline.policy.deadline(now))
       and not roster.is_dead(start.attempt.tracker)
   } else {
     @inputs == old @inputs
   }
 
-  if not @is_pending(lost, now) { return none }
-  @start_next(lost, pipeline, roster, now)
+  if not @is_pending(given_up, now) { return none }
+  @start_next(given_up, pipeline, roster, now)
 }
 
 // Starts the next attempt, once the wait after this one's failure is over.

@@ -79,7 +79,7 @@ pub fn Step.letters(self) -> List<Letter> {
   claim every parent in @finished {
     every attempt in parent.families {
       if @outcome == :failed {
-        result.has(:failure(Descendant { attempt, id: parent.id }))
+        result.has(:message_failed(Descendant { attempt, id: parent.id }))
       } else {
         any letter in result {
           letter is :report(report) and report.attempt == attempt and report.finished == parent.id
@@ -98,7 +98,7 @@ pub fn Step.letters(self) -> List<Letter> {
         and any parent in @finished {
           parent.id == report.finished and parent.families.has(report.attempt)
         }
-      :failure(message) => @outcome == :failed and any parent in @finished {
+      :message_failed(message) => @outcome == :failed and any parent in @finished {
         parent.id == message.id and parent.families.has(message.attempt)
       }
       else => false
@@ -106,7 +106,7 @@ pub fn Step.letters(self) -> List<Letter> {
   }
 
   news = @reports().map(report => if @outcome == :failed {
-    Letter.failure(Descendant { attempt: report.attempt, id: report.finished })
+    Letter.message_failed(Descendant { attempt: report.attempt, id: report.finished })
   } else {
     Letter.report(report)
   })

@@ -97,7 +97,7 @@ pub fn Tracker.on_report(edit self, report: Report, roster: Roster) -> List<Lett
     }
   }
 
-  claim every letter in result { letter is not :failed(_) }
+  claim every letter in result { letter is not :attempt_failed(_) }
 
   // An attempt gets one verdict.
   claim if (old @decided).has(report.attempt) { result.is_empty() }
@@ -133,7 +133,7 @@ pub fn Tracker.on_death(edit self, roster: Roster) -> List<Letter> {
     if letter is :replay(lost) { (old self).is_open(lost) and roster.is_dead(lost.id.holder) }
   }
 
-  claim every letter in result { letter is not :complete(_) | :failed(_) }
+  claim every letter in result { letter is not :complete(_) | :attempt_failed(_) }
 
   // A family that's replayed is closed, and all the others are kept as they were.
   claim every attempt: Attempt {
@@ -194,16 +194,17 @@ pub fn Tracker.on_missing(edit self, message: Descendant) -> List<Letter> {
 }
 
 // This doesn't wait for the report that names the message as a child, which may come later.
-pub fn Tracker.on_failure(edit self, message: Descendant) -> List<Letter> {
+pub fn Tracker.on_message_failed(edit self, message: Descendant) -> List<Letter> {
   // An attempt gets one verdict, so it's never completed after this.
-  claim result == if (old @decided).has(message.attempt) { [] } else { [Letter.failed(message)] }
+  claim result
+    == if (old @decided).has(message.attempt) { [] } else { [Letter.attempt_failed(message)] }
   claim @decided.has(message.attempt)
   claim every other: Attempt { other == message.attempt or @is_unchanged(old self, other) }
   claim @asks_once(old self, result)
 
   if @decided.has(message.attempt) { return [] }
   @decide(message.attempt)
-  [:failed(message)]
+  [:attempt_failed(message)]
 }
 
 // Closes each attempt that these letters ask to replay, and remembers their inquiries.

@@ -91,9 +91,9 @@ test "a family that a death doesn't touch keeps its reports, and still completes
 test "a failure gives one verdict, even if it's repeated or overtakes its parent's report" {
   bad = Descendant { attempt: attempt(0), id: id(1, holder: worker(1)) }
   var tracker = Tracker.new()
-  expect tracker.on_failure(bad) == [:failed(bad)]
+  expect tracker.on_message_failed(bad) == [:attempt_failed(bad)]
   expect tracker.tell(attempt(0), root, [bad.id]) == []
-  expect tracker.on_failure(bad) == []
+  expect tracker.on_message_failed(bad) == []
   expect tracker.on_death(after_death_of(1)) == []
 }
 
@@ -101,5 +101,5 @@ test "a failure in an attempt that has lost a message gives no second verdict" {
   var tracker = Tracker.new()
   expect tracker.tell(attempt(0), root, [id(1), id(2, holder: worker(1))]) == []
   expect tracker.on_death(after_death_of(1)).size == 1
-  expect tracker.on_failure(Descendant { attempt: attempt(0), id: id(1) }) == []
+  expect tracker.on_message_failed(Descendant { attempt: attempt(0), id: id(1) }) == []
 }

@@ -47,7 +47,7 @@ pub fn Worker.restart(edit self, life: Life) {
 pub fn Worker.is_idle(self) -> Bool { @queue.is_empty() }
 
 pub fn Worker.on_message(edit self, take message: Message) {
-  // A message is queued exactly if it has neither come before nor been given up as missing.
+  // A message is queued exactly if it has neither come before nor been refused as missing.
   claim if (old @inbox).statuses.has(old message.id) {
     identical(@queue, old @queue)
   } else {
@@ -62,7 +62,7 @@ pub fn Worker.on_message(edit self, take message: Message) {
 spec fn is_rejected(message: Message, pipeline: Pipeline) -> Bool {
   message.payload.target is :stage(index)
     and pipeline.stages.get(index) is some(stage)
-    and stage.operation is :check(rule)
+    and stage.operation is :fail(rule)
     and rule.rejects(message)
 }
 
@@ -124,10 +124,10 @@ pub fn Worker.work(edit self, pipeline: Pipeline, roster: Roster) -> Progress? {
       children = stage.children(message.payload.piece, transform.apply(message.payload.text))
       :stepped(Step.new(:transformed, [message], children, edit @dispatcher, pipeline, roster))
     }
-    :check(rule) if rule.rejects(message) => :stepped(Step.childless(:failed, message))
+    :fail(rule) if rule.rejects(message) => :stepped(Step.childless(:failed, message))
     :unique(rule) if not @deduplicator.admit(message.payload, index, rule) =>
       :stepped(Step.childless(:duplicate, message))
-    :check(_) | :unique(_) => {
+    :fail(_) | :unique(_) => {
       children = stage.children(message.payload.piece, [message.payload.text])
       :stepped(Step.new(:transformed, [message], children, edit @dispatcher, pipeline, roster))
     }

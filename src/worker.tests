@@ -37,8 +37,8 @@ test "a failed message has no children, and each of its families hears of it onc
     families: Set.of([attempt(0), attempt(1)]),
   })
 
-  pipeline = chain([:check(FailRule { text: "bad" })])
+  pipeline = chain([:fail(FailRule { text: "bad" })])
   some(:stepped(step)) = node.work(pipeline, Roster.new()) else panic("a message is queued")
   expect step.letters()
-    == [0, 1].map(input => Letter.failure(Descendant { attempt: attempt(input), id: id(1) }))
+    == [0, 1].map(input => Letter.message_failed(Descendant { attempt: attempt(input), id: id(1) }))
 }
