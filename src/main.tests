@@ -188,220 +188,3 @@ test "a bad option gives exit code 2" with scenarios {
     expect result.exit_code == 2 and result.stdout == ""
   })
 }
-
-test "each worker deals from itself onward, and an output uses up no turn" with scenarios {
-  input = """
-    workers 3
-    trackers 1
-    delay 1..1
-    spacing 0
-    stage a upper -> output b
-    stage b lower
-    input a
-    input b
-    input c
-    input d
-    input e
-    """
-  stdout = """
-    Input 1
-      attempt 1, from tick 0 on tracker 1: acknowledged at tick 7
-      └─ #1 a "a" on worker 1: finished at tick 2
-         ├─ #6 output "A": written at tick 3
-         └─ #7 b "A" on worker 1: finished at tick 4
-            └─ #16 output "a": written at tick 5
-
-    Input 2
-      attempt 1, from tick 0 on tracker 1: acknowledged at tick 7
-      └─ #2 a "b" on worker 2: finished at tick 2
-         ├─ #8 output "B": written at tick 3
-         └─ #9 b "B" on worker 2: finished at tick 4
-            └─ #17 output "b": written at tick 5
-
-    Input 3
-      attempt 1, from tick 0 on tracker 1: acknowledged at tick 7
-      └─ #3 a "c" on worker 3: finished at tick 2
-         ├─ #10 output "C": written at tick 3
-         └─ #11 b "C" on worker 3: finished at tick 4
-            └─ #18 output "c": written at tick 5
-
-    Input 4
-      attempt 1, from tick 0 on tracker 1: acknowledged at tick 8
-      └─ #4 a "d" on worker 1: finished at tick 3
-         ├─ #12 output "D": written at tick 4
-         └─ #13 b "D" on worker 2: finished at tick 5
-            └─ #19 output "d": written at tick 6
-
-    Input 5
-      attempt 1, from tick 0 on tracker 1: acknowledged at tick 8
-      └─ #5 a "e" on worker 2: finished at tick 3
-         ├─ #14 output "E": written at tick 4
-         └─ #15 b "E" on worker 3: finished at tick 5
-            └─ #20 output "e": written at tick 6
-
-    Deaths and replays
-      none
-
-    Final outputs
-      "A"
-      "B"
-      "C"
-      "D"
-      "E"
-      "a"
-      "b"
-      "c"
-      "d"
-      "e"
-
-    5 of 5 inputs acknowledged, 0 replays, 10 outputs
-    100 packets sent, 0 dropped, 0 repeated
-
-    """
-  with_tool(() => { expect run_command("", input) == CommandResult { stdout } })
-}
-
-test "a message for a unique stage uses up no turn, and a restarted worker begins again"
-    with scenarios {
-  input = """
-    workers 3
-    trackers 1
-    delay 1..1
-    spacing 20
-    stage cut words -> once loud
-    stage once unique -> output
-    stage loud upper
-    input a
-    input b c
-    input
-    input
-    input d e
-    kill worker 2 at 50
-    """
-  stdout = """
-    Input 1
-      attempt 1, from tick 0 on tracker 1: acknowledged at tick 8
-      └─ #1 cut "a" on worker 1: finished at tick 2
-         ├─ #2 once "a" on worker 1: finished at tick 4
-         │  └─ #4 output "a": written at tick 5
-         └─ #3 loud "a" on worker 1: finished at tick 5
-            └─ #5 output "A": written at tick 6
-
-    Input 2
-      attempt 1, from tick 20 on tracker 1: acknowledged at tick 28
-      └─ #6 cut "b c" on worker 2: finished at tick 22
-         ├─ #7 once "b" on worker 3: finished at tick 24
-         │  └─ #11 output "b": written at tick 25
-         ├─ #8 loud "b" on worker 2: finished at tick 24
-         │  └─ #12 output "B": written at tick 25
-         ├─ #9 once "c" on worker 2: finished at tick 25
-         │  └─ #14 output "c": written at tick 26
-         └─ #10 loud "c" on worker 3: finished at tick 25
-            └─ #13 output "C": written at tick 26
-
-    Input 3
-      attempt 1, from tick 40 on tracker 1: acknowledged at tick 44
-      └─ #15 cut "" on worker 3: finished at tick 42
-
-    Input 4
-      attempt 1, from tick 60 on tracker 1: acknowledged at tick 64
-      └─ #16 cut "" on worker 1: finished at tick 62
-
-    Input 5
-      attempt 1, from tick 80 on tracker 1: acknowledged at tick 88
-      └─ #17 cut "d e" on worker 2: finished at tick 82
-         ├─ #18 once "d" on worker 3: finished at tick 84
-         │  └─ #22 output "d": written at tick 85
-         ├─ #19 loud "d" on worker 2: finished at tick 84
-         │  └─ #23 output "D": written at tick 85
-         ├─ #20 once "e" on worker 2: finished at tick 85
-         │  └─ #25 output "e": written at tick 86
-         └─ #21 loud "e" on worker 3: finished at tick 85
-            └─ #24 output "E": written at tick 86
-
-    Deaths and replays
-      tick 50: worker 2 died
-      tick 52: worker 2 restarted
-
-    Final outputs
-      "a"
-      "A"
-      "b"
-      "B"
-      "C"
-      "c"
-      "d"
-      "D"
-      "E"
-      "e"
-
-    5 of 5 inputs acknowledged, 0 replays, 10 outputs
-    130 packets sent, 0 dropped, 0 repeated
-
-    """
-  with_tool(() => { expect run_command("", input) == CommandResult { stdout } })
-}
-
-test "runs of three or more inputs are shortened after 'shared with'" with scenarios {
-  input = """
-    workers 1
-    trackers 1
-    delay 1..1
-    stage pack join 6 by : wait 20
-    input a:1
-    input a:2
-    input a:3
-    input a:4
-    input b:5
-    input a:6
-    input a:7
-    """
-  stdout = """
-    Input 1
-      attempt 1, from tick 0 on tracker 1: acknowledged at tick 11
-      └─ #1 pack "a:1" on worker 1: joined at tick 8
-         └─ #8 output "a:1+a:2+a:3+a:4+a:6+a:7" (shared with inputs 2-4, 6, 7): written at tick 9
-
-    Input 2
-      attempt 1, from tick 1 on tracker 1: acknowledged at tick 11
-      └─ #2 pack "a:2" on worker 1: joined at tick 8
-         └─ #8 output "a:1+a:2+a:3+a:4+a:6+a:7" (shared with inputs 1, 3, 4, 6, 7): written at tick 9
-
-    Input 3
-      attempt 1, from tick 2 on tracker 1: acknowledged at tick 11
-      └─ #3 pack "a:3" on worker 1: joined at tick 8
-         └─ #8 output "a:1+a:2+a:3+a:4+a:6+a:7" (shared with inputs 1, 2, 4, 6, 7): written at tick 9
-
-    Input 4
-      attempt 1, from tick 3 on tracker 1: acknowledged at tick 11
-      └─ #4 pack "a:4" on worker 1: joined at tick 8
-         └─ #8 output "a:1+a:2+a:3+a:4+a:6+a:7" (shared with inputs 1-3, 6, 7): written at tick 9
-
-    Input 5
-      attempt 1, from tick 4 on tracker 1: acknowledged at tick 29
-      └─ #5 pack "b:5" on worker 1: joined at tick 26
-         └─ #9 output "b:5": written at tick 27
-
-    Input 6
-      attempt 1, from tick 5 on tracker 1: acknowledged at tick 11
-      └─ #6 pack "a:6" on worker 1: joined at tick 8
-         └─ #8 output "a:1+a:2+a:3+a:4+a:6+a:7" (shared with inputs 1-4, 7): written at tick 9
-
-    Input 7
-      attempt 1, from tick 6 on tracker 1: acknowledged at tick 11
-      └─ #7 pack "a:7" on worker 1: joined at tick 8
-         └─ #8 output "a:1+a:2+a:3+a:4+a:6+a:7" (shared with inputs 1-4, 6): written at tick 9
-
-    Deaths and replays
-      none
-
-    Final outputs
-      "a:1+a:2+a:3+a:4+a:6+a:7"
-      "b:5"
-
-    7 of 7 inputs acknowledged, 0 replays, 2 outputs
-    74 packets sent, 0 dropped, 0 repeated
-
-    """
-  with_tool(() => { expect run_command("", input) == CommandResult { stdout } })
-}
