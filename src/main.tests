@@ -42,6 +42,72 @@ test "all that's printed when a tracker dies" with scenarios {
   })
 }
 
+// The joined message #7 is lost, so inputs 3 and 4 are replayed. Inputs 1 and 2 aren't.
+test "all that's printed for a scenario in a file, with a seed" with scenarios {
+  scenario = """
+    workers 1
+    trackers 2
+    delay 1..1
+    spacing 10
+    stage pack join 2 by :
+    stage loud upper
+    input ann:tea
+    input ann:jam
+    input bo:egg
+    input bo:pie
+    kill worker 1 at 33
+    """
+  expected = """
+    Input 1
+      attempt 1, from tick 0 on tracker 1: acknowledged at tick 17
+      └─ #1 pack "ann:tea" on worker 1: joined at tick 12
+         └─ #3 loud "ann:jam+ann:tea" on worker 1 (shared with input 2): finished at tick 14
+            └─ #4 output "ANN:JAM+ANN:TEA": written at tick 15
+
+    Input 2
+      attempt 1, from tick 10 on tracker 2: acknowledged at tick 17
+      └─ #2 pack "ann:jam" on worker 1: joined at tick 12
+         └─ #3 loud "ann:jam+ann:tea" on worker 1 (shared with input 1): finished at tick 14
+            └─ #4 output "ANN:JAM+ANN:TEA": written at tick 15
+
+    Input 3
+      attempt 1, from tick 20 on tracker 1: given up at tick 40
+      └─ #5 pack "bo:egg" on worker 1: joined at tick 32
+         └─ #7 loud "bo:egg+bo:pie" on worker 1 (shared with input 4): LOST
+      attempt 2, from tick 40 on tracker 1: acknowledged at tick 47
+      └─ #8 pack "bo:egg" on worker 1: had its join rebuilt at tick 42
+         └─ #10 loud "bo:egg+bo:pie" on worker 1: finished at tick 44
+            └─ #12 output "BO:EGG+BO:PIE": written at tick 45
+
+    Input 4
+      attempt 1, from tick 30 on tracker 2: given up at tick 40
+      └─ #6 pack "bo:pie" on worker 1: joined at tick 32
+         └─ #7 loud "bo:egg+bo:pie" on worker 1 (shared with input 3): LOST
+      attempt 2, from tick 40 on tracker 2: acknowledged at tick 48
+      └─ #9 pack "bo:pie" on worker 1: had its join rebuilt at tick 43
+         └─ #11 loud "bo:egg+bo:pie" on worker 1: finished at tick 45
+            └─ #13 output "BO:EGG+BO:PIE": skipped as a repeat at tick 46
+
+    Deaths and replays
+      tick 33: worker 1 died
+      tick 35: worker 1 restarted
+      tick 40: input 3 replayed, as #7 was lost with worker 1
+      tick 40: input 4 replayed, as #7 was lost with worker 1
+
+    Final outputs
+      "ANN:JAM+ANN:TEA"
+      "BO:EGG+BO:PIE"
+
+    4 of 4 inputs acknowledged, 2 replays, 2 outputs
+    85 packets sent, 0 dropped, 0 repeated
+
+    """
+  with_tool(() => {
+    write_file("pairs.txt", scenario)
+    expect run_command("pairs.txt --seed 9") == CommandResult { stdout: expected }
+  })
+}
+
 test "the README's example" with scenarios {
   with_tool(() => {
     result = run_command("orders.txt")
@@ -167,6 +233,8 @@ test "a scenario that can't be read gives exit code 2" with scenarios {
       == refusal("line 3: expected 1 to 1000000000 ticks")
     expect run_command("", input: "stage cut words\nstage once unique by \"\"\ninput tea\n")
       == refusal("line 2: expected a separator that isn't empty")
+    expect run_command("", input: "workers 2\n# Then more.\nworkers 4\nstage loud upper\ninput a\n")
+      == refusal("line 3: workers is already set")
   })
 }
 

@@ -368,3 +368,73 @@ test "a duplicate of a joined message is in the dead letter of each of its input
       """,
   })
 }
+
+// Nothing is set aside, so only input 1's tree and the exit code show that key 7 has no output.
+test "a duplicate of a message that's left waiting is in no dead letter" {
+  expect_printout(Case {
+    scenario: """
+      stage once unique by :
+      stage pair join 2
+      input 7:a
+      input 7:b
+      """,
+    exit_code: 1,
+    printout: """
+      Input 1
+        attempt 1, from tick 0 on tracker 1: NOT ACKNOWLEDGED
+        └─ #1 once "7:a" on worker 1: finished at tick 2
+           └─ #3 pair "7:a" on worker 1: STILL WAITING for partners
+
+      Input 2
+        attempt 1, from tick 1 on tracker 1: acknowledged at tick 5
+        └─ #2 once "7:b" on worker 1: dropped as a duplicate at tick 3
+
+      Deaths and replays
+        none
+
+      Final outputs
+        none
+
+      1 of 2 inputs acknowledged, 0 replays, 0 outputs
+      16 packets sent, 0 dropped, 0 repeated
+      """,
+  })
+}
+
+// #3 is still waiting, but its input no longer counts as left waiting, so the exit code is 4.
+test "with a timeout, the waiting input is set aside and lists that duplicate" {
+  expect_printout(Case {
+    scenario: """
+      timeout 10
+      retries 0
+      stage once unique by :
+      stage pair join 2
+      input 7:a
+      input 7:b
+      """,
+    exit_code: 4,
+    printout: """
+      Input 1
+        attempt 1, from tick 0 on tracker 1: timed out at tick 10
+        └─ #1 once "7:a" on worker 1: finished at tick 2
+           └─ #3 pair "7:a" on worker 1: STILL WAITING for partners
+
+      Input 2
+        attempt 1, from tick 1 on tracker 1: acknowledged at tick 5
+        └─ #2 once "7:b" on worker 1: dropped as a duplicate at tick 3
+
+      Deaths and replays
+        tick 10: input 1 set aside, as it timed out
+
+      Final outputs
+        none
+
+      Dead letters
+        input 1 "7:a"
+          displaced #2 "7:b" at once
+
+      1 of 2 inputs acknowledged, 0 replays, 0 outputs, 1 set aside
+      16 packets sent, 0 dropped, 0 repeated
+      """,
+  })
+}

@@ -65,3 +65,44 @@ test "runs of three or more inputs are shortened after 'shared with'" {
       """,
   })
 }
+
+// #7 rebuilds "a+b", so #8 doesn't. #9 waits 10 ticks for a partner.
+test "a replay rebuilds a group once, and its lost message goes alone when the wait is over" {
+  expect_printout(Case {
+    scenario: """
+      stage cut words
+      stage pack join 2 wait 10
+      input a b c
+      kill worker 1 at 7
+      """,
+    printout: """
+      Input 1
+        attempt 1, from tick 0 on tracker 1: given up at tick 14
+        └─ #1 cut "a b c" on worker 1: finished at tick 2
+           ├─ #2 pack "a" on worker 1: joined at tick 5
+           │  └─ #5 output "a+b": written at tick 6
+           ├─ #3 pack "b" on worker 1: joined at tick 5
+           │  └─ #5, as above
+           └─ #4 pack "c" on worker 1: LOST
+        attempt 2, from tick 14 on tracker 1: acknowledged at tick 33
+        └─ #6 cut "a b c" on worker 1: finished at tick 16
+           ├─ #7 pack "a" on worker 1: had its join rebuilt at tick 18
+           │  └─ #10 output "a+b": skipped as a repeat at tick 19
+           ├─ #8 pack "b" on worker 1: found its join already rebuilt at tick 19
+           └─ #9 pack "c" on worker 1: joined at tick 30
+              └─ #11 output "c": written at tick 31
+
+      Deaths and replays
+        tick 7: worker 1 died
+        tick 9: worker 1 restarted
+        tick 14: input 1 replayed, as #4 was lost with worker 1
+
+      Final outputs
+        "a+b"
+        "c"
+
+      1 of 1 input acknowledged, 1 replay, 2 outputs
+      56 packets sent, 0 dropped, 0 repeated
+      """,
+  })
+}
