@@ -4,7 +4,7 @@ import json
 import server/scenarios { CommandResult, run_command, write_file }
 
 const orders: [u8] = embed "../examples/orders.txt"
-const storm: [u8] = embed "../examples/storm.txt"
+pub const storm: [u8] = embed "../examples/storm.txt"
 
 pub fn with_tool(scene: fn()) {
   scenarios.run(main, autostart: false, () => {
@@ -14,7 +14,8 @@ pub fn with_tool(scene: fn()) {
   })
 }
 
-test "all that's printed when a tracker dies" with scenarios {
+test "all that's printed for a scenario on standard input, with the default cluster"
+    with scenarios {
   expected = """
     Input 1
       attempt 1, from tick 0 on tracker 1: given up at tick 7
@@ -126,27 +127,6 @@ test "the README's example" with scenarios {
 
       4 of 4 inputs acknowledged, 2 replays, 3 outputs
       """)
-  })
-}
-
-test "a replay's reason tells a dropped report from a message that was never delivered"
-    with scenarios {
-  with_tool(() => {
-    finished = run_command("storm.txt --seed 13").stdout
-    expect finished.contains(`#2 cut "jumps over" on worker 2: finished`)
-    expect finished.contains("input 2 replayed, as the report on #2 was lost with worker 2")
-
-    undelivered = run_command("storm.txt --seed 1415").stdout
-    expect undelivered.lines().any(line => line.contains("#16 ") and line.ends_with(": LOST"))
-    expect undelivered.contains("input 2 replayed, as #16 was lost with its sender, worker 2")
-  })
-}
-
-test "a message isn't said to be lost with a holder that only died later" with scenarios {
-  with_tool(() => {
-    late_kills = [1, 2, 3, 4].map(number => "kill worker {number} at 900\n").join("")
-    printed = run_command("--seed 1415", input: concat([storm, late_kills])).stdout
-    expect printed.contains("input 2 replayed, as #16 was lost with its sender, worker 2")
   })
 }
 

@@ -1,5 +1,6 @@
-// What the death of a worker or a tracker replays.
-import server/scenarios
+// What the death of a worker or a tracker replays, and the reason that's given.
+import server/scenarios { run_command }
+import ../main { storm, with_tool }
 import ./harness { Case, expect_printout }
 
 with scenarios
@@ -112,5 +113,26 @@ test "killing a worker that's down does nothing, and it still gets its turns" {
       4 of 4 inputs acknowledged, 2 replays, 4 outputs
       66 packets sent, 0 dropped, 0 repeated
       """,
+  })
+}
+
+// These two need a bad network, whose printouts are long, so they only check the reasons.
+test "a replay's reason tells a dropped report from a message that was never delivered" {
+  with_tool(() => {
+    finished = run_command("storm.txt --seed 13").stdout
+    expect finished.contains(`#2 cut "jumps over" on worker 2: finished`)
+    expect finished.contains("input 2 replayed, as the report on #2 was lost with worker 2")
+
+    undelivered = run_command("storm.txt --seed 1415").stdout
+    expect undelivered.lines().any(line => line.contains("#16 ") and line.ends_with(": LOST"))
+    expect undelivered.contains("input 2 replayed, as #16 was lost with its sender, worker 2")
+  })
+}
+
+test "a message isn't said to be lost with a holder that only died later" {
+  with_tool(() => {
+    late_kills = [1, 2, 3, 4].map(number => "kill worker {number} at 900\n").join("")
+    printed = run_command("--seed 1415", input: concat([storm, late_kills])).stdout
+    expect printed.contains("input 2 replayed, as #16 was lost with its sender, worker 2")
   })
 }

@@ -1,5 +1,5 @@
-// The tests in this folder each check all that the command prints for one small scenario. There's a
-// file for each subject, and a comment on each test says which lines to look at.
+// Checks all that the command prints for one small scenario. This folder has a file of such tests
+// for each subject, and a comment on each test says which lines to look at.
 import server/scenarios { CommandResult, run_command }
 import ../main { with_tool }
 
