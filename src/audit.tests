@@ -44,12 +44,16 @@ fn Audit.unfinished(self, attempt: Attempt) -> List<MessageId> {
   @ancestors.keys().filter(id => @ancestors[id].has(attempt) and not @finished.has(id))
 }
 
-pub fn check_rules(scenario: Scenario, run: Run, wire: Wire) {
-  ever_finished = Set.of(run.history.flat_map(entry => match entry.event {
+// The messages that some step used up, even if it failed them.
+pub fn finished_ids(history: [Entry]) -> Set<MessageId> {
+  Set.of(history.flat_map(entry => match entry.event {
     :stepped(step) => step.finished.map(message => message.id)
     else => []
   }))
+}
 
+pub fn check_rules(scenario: Scenario, run: Run, wire: Wire) {
+  ever_finished = finished_ids(run.history)
   check_retries(scenario.pipeline.policy, run.history)
   check_turns(scenario.pipeline, run.history)
   var audit = Audit {}

@@ -1,4 +1,4 @@
-import ./audit { Wire, check_rules }
+import ./audit { Wire, check_rules, finished_ids }
 import ./deduplicator { UniqueRule }
 import ./joiner { JoinRule }
 import ./ledger { check_outputs }
@@ -23,15 +23,35 @@ fn Run.replayed_inputs(self) -> List<Int> {
 
 fn Run.acknowledged_count(self) -> Int { @history.count(entry => entry.event is :acknowledged(_)) }
 
-// Does what `run` does, but watches the packets, and audits the result.
-fn checked_run(scenario: Scenario, seed: Int = 1) -> Run {
-  var world = World.new(scenario, seed), wire = Wire { is_reliable: scenario.network.loss == 0 }
+// Does what `run` does, and also returns each packet that was delivered. With `has_late_packets`,
+// it holds some of them back for much longer than the network would.
+fn watched_run(
+  scenario: Scenario,
+  seed: Int,
+  has_late_packets: Bool = false,
+) -> (Run, List<Packet>) {
+  var world = World.new(scenario, seed), delivered = List<Packet>()
   while world.advance() is some(happening) {
-    if happening is :delivery(packet) { wire.record(packet) }
+    if happening is :delivery(packet) {
+      if has_late_packets and world.rng.chance(0.2) {
+        world.schedule(world.rng.below(10 * scenario.network.resend_interval()), happening)
+        continue
+      }
+
+      delivered.push(packet)
+    }
+
     world.happen(happening)
   }
 
-  result = world.finish()
+  (world.finish(), delivered)
+}
+
+// Runs a scenario, and checks the result with the audit and the ledger.
+fn checked_run(scenario: Scenario, seed: Int = 1) -> Run {
+  (result, delivered) = watched_run(scenario, seed)
+  var wire = Wire { is_reliable: scenario.network.loss == 0 }
+  for packet in delivered { wire.record(packet) }
   check_rules(scenario, result, wire)
   check_outputs(scenario, result)
   result
@@ -76,14 +96,8 @@ test "however bad the network, each input is acknowledged once, and none is repl
 }
 
 test "the counts of packets add up to those that were delivered" (seed: Int) {
-  scenario = random_scenario(seed)
-  var world = World.new(scenario, seed), delivered = 0
-  while world.advance() is some(happening) {
-    if happening is :delivery(_) { delivered += 1 }
-    world.happen(happening)
-  }
-
-  expect delivered == world.traffic.sent - world.traffic.dropped + world.traffic.repeated
+  (result, delivered) = watched_run(random_scenario(seed), seed)
+  expect delivered.size == result.traffic.sent - result.traffic.dropped + result.traffic.repeated
 }
 
 // The inputs reach workers 1, 2 and 3 at tick 1, and are processed at tick 2.
@@ -447,11 +461,7 @@ test "whatever dies, fails or times out, a dead letter lists just what its input
 
 // Names the rarer things that can happen in a run.
 fn Run.situations(self) -> List<Text> {
-  finished = Set.of(@history.flat_map(entry => match entry.event {
-    :stepped(step) => step.finished.map(message => message.id)
-    else => []
-  }))
-
+  finished = finished_ids(@history)
   @history.filter_map(entry => match entry.event {
     :stepped(step) if step.created.is_empty() and step.outcome == :transformed => "filtered out"
     :stepped(step) => "{step.outcome.name}"
@@ -537,18 +547,10 @@ test "the deduplicating runs bring back first messages and duplicates, also afte
 test "the rules hold even if a packet is overtaken by the news of its sender's death" (seed: Int) {
   set_time_limit(120s)
   scenario = each(random_scenario(seed), failing_scenario(seed), deduplicating_scenario(seed))
-  var world = World.new(scenario, seed)
-  while world.advance() is some(happening) {
-    if happening is :delivery(_) and world.rng.chance(0.2) {
-      world.schedule(world.rng.below(10 * scenario.network.resend_interval()), happening)
-    } else {
-      world.happen(happening)
-    }
-  }
+  (result, _) = watched_run(scenario, seed, has_late_packets: true)
 
   // A late packet can cause a replay just as a dropped one does, so none counts as having got
   // through.
-  result = world.finish()
   check_rules(scenario, result, Wire { is_reliable: false })
   check_outputs(scenario, result)
 }
