@@ -3,8 +3,9 @@ import ./deduplicator { UniqueRule }
 import ./joiner { JoinRule }
 import ./ledger { check_outputs }
 import ./network { Delay, Network }
-import ./pipeline { FailRule, Operation, Pipeline, Separator, Stage, Transform }
+import ./pipeline { FailRule, Operation, Pipeline, Stage }
 import ./protocol { Piece, Target }
+import ./random_scenarios { Kind, random_scenario, with_faults }
 import ./retry { RetryPolicy }
 import ./samples { chain }
 import ./scenario { Kill }
@@ -60,29 +61,6 @@ fn checked_run(scenario: Scenario, seed: Int = 1) -> Run {
 // Every packet takes one tick, so these runs are the same for every seed.
 const steady = Network { delay: Delay { shortest: 1, longest: 1 } }
 
-// Gives a scenario a random cluster and network, and up to 11 deaths while it's busy.
-fn with_faults(take scenario: Scenario, edit rng: random.Rng) -> Scenario {
-  pipeline = Pipeline {
-    ..scenario.pipeline,
-    workers: rng.between(1, 4),
-    trackers: rng.between(1, 3),
-  }
-
-  longest = rng.between(0, 8)
-  network = Network {
-    delay: Delay { shortest: rng.between(0, longest), longest },
-    loss: [0, 0, 10, 50][rng.below(4)],
-    repeat: [0, 50][rng.below(2)],
-  }
-
-  kills = List.filled_by(rng.below(12), _ => Kill {
-    node: pipeline.nodes()[rng.between(2, pipeline.nodes().size - 1)],
-    tick: rng.below(10 * longest + 20),
-  })
-
-  Scenario { ..scenario, pipeline, network, kills, spacing: rng.below(4) }
-}
-
 test "however bad the network, each input is acknowledged once, and none is replayed" (seed: Int) {
   scenario = Scenario {
     pipeline: chain([:transform(:words), :transform(:drop("x")), :transform(:upper)]),
@@ -96,7 +74,7 @@ test "however bad the network, each input is acknowledged once, and none is repl
 }
 
 test "the counts of packets add up to those that were delivered" (seed: Int) {
-  (result, delivered) = watched_run(random_scenario(seed), seed)
+  (result, delivered) = watched_run(random_scenario(:plain, seed), seed)
   expect delivered.size == result.traffic.sent - result.traffic.dropped + result.traffic.repeated
 }
 
@@ -322,141 +300,24 @@ test "an input that's set aside keeps its key" {
   expect result.texts() == [] and result.acknowledged_count() == 1
 }
 
-fn random_operation(edit rng: random.Rng) -> Operation {
-  if rng.chance(0.4) {
-    return :join(JoinRule {
-      size: rng.between(2, 3),
-      key_end: if rng.chance(0.5) { ":" } else { none },
-      wait: if rng.chance(0.5) { rng.below(20) } else { none },
-    })
-  }
-
-  transforms: List<Transform> = [
-    :words,
-    :split("+"),
-    :split(":"),
-    :upper,
-    :lower,
-    :prefix("b:"),
-    :keep("1"),
-    :drop("2"),
-  ]
-  :transform(transforms[rng.below(transforms.size)])
-}
-
-// Any operations, in up to five stages that branch and meet again. The inputs are made of a few
-// words, so that many have the same key or the same text.
-fn random_scenario(seed: Int) -> Scenario {
-  var rng = random.new(seed)
-  stage_count = rng.between(1, 5)
-  stages = List.filled_by(stage_count, index => Stage {
-    name: "stage{index}",
-    operation: random_operation(edit rng),
-    next: List.filled_by(rng.between(1, 2), at => {
-      later = if at == 0 { index + 1 } else { rng.between(index + 1, stage_count) }
-      if later == stage_count { Target.output } else { Target.stage(later) }
-    }),
-  })
-
-  words = ["a:1", "a:2", "b:1", "B:1", "c"]
-  inputs = List.filled_by(
-    rng.between(1, 6),
-    _ => List.filled_by(rng.below(3), _ => words[rng.below(words.size)]).join(" "),
-  )
-
-  with_faults(Scenario { pipeline: Pipeline { stages }, inputs }, edit rng)
-}
-
 test "whatever dies, any pipeline keeps the rules" (seed: Int) {
-  _ = checked_run(random_scenario(seed), seed)
-}
-
-// The same, with a random policy, and with stages that fail in place of some of the transforms.
-fn failing_scenario(seed: Int) -> Scenario {
-  var scenario = random_scenario(seed), rng = random.new(~seed)
-  stages = scenario.pipeline.stages.map(stage => {
-    rule = FailRule {
-      text: [":", "1", "a", "+"][rng.below(4)],
-      first: if rng.chance(0.6) { rng.between(1, 3) } else { none },
-    }
-
-    is_replaced = stage.operation is :transform(_) and rng.chance(0.5)
-    Stage { ..stage, operation: if is_replaced { :fail(rule) } else { stage.operation } }
-  })
-
-  policy = RetryPolicy {
-    retries: rng.below(4),
-    backoff: [0, 1, 10][rng.below(3)],
-    timeout: if rng.chance(0.5) {
-      rng.between(1, 8 * scenario.network.resend_interval())
-    } else {
-      none
-    },
-  }
-
-  scenario.pipeline = Pipeline { ..scenario.pipeline, stages, policy }
-  scenario
+  _ = checked_run(random_scenario(:plain, seed), seed)
 }
 
 test "whatever dies, fails or times out, any pipeline keeps the rules" (seed: Int) {
-  _ = checked_run(failing_scenario(seed), seed)
-}
-
-fn random_unique(edit rng: random.Rng) -> Operation {
-  key_ends: List<Separator?> = [none, none, ":", "+", " "]
-  :unique(UniqueRule { key_end: key_ends[rng.below(key_ends.size)] })
-}
-
-// Either of those, with `unique` in place of some more of the transforms. Half the time, all that
-// went to the output goes through one last `unique`, as rule 10 has it.
-fn deduplicating_scenario(seed: Int) -> Scenario {
-  var rng = random.new(seed +% 1)
-  var scenario = if rng.chance(0.5) { random_scenario(seed) } else { failing_scenario(seed) }
-  var stages = copy scenario.pipeline.stages[..]
-  for edit stage in stages {
-    if stage.operation is :transform(_) and rng.chance(0.5) {
-      stage.operation = random_unique(edit rng)
-    }
-  }
-
-  if rng.chance(0.5) {
-    last = Target.stage(stages.size)
-    for edit stage in stages {
-      stage.next = stage.next.map(target => if target == :output { last } else { target })
-    }
-
-    stages.push(Stage { name: "last", operation: random_unique(edit rng), next: [:output] })
-  }
-
-  scenario.pipeline = Pipeline { ..scenario.pipeline, stages }
-  scenario
+  _ = checked_run(random_scenario(:failing, seed), seed)
 }
 
 test "whatever dies, fails or times out, any pipeline that drops duplicates keeps the rules" (
   seed: Int,
 ) {
-  _ = checked_run(deduplicating_scenario(seed), seed)
-}
-
-// Here many messages fail or time out after a `unique` stage, and joined ones have duplicates too.
-fn displacing_scenario(seed: Int) -> Scenario {
-  var scenario = failing_scenario(seed), rng = random.new(seed +% 2)
-  operations = [
-    Operation.transform(:words),
-    random_operation(edit rng),
-    random_unique(edit rng),
-    random_operation(edit rng),
-    random_unique(edit rng),
-    :fail(FailRule { text: ["1", "a", "+"][rng.below(3)] }),
-  ]
-  scenario.pipeline.stages = chain(operations).stages
-  scenario
+  _ = checked_run(random_scenario(:deduplicating, seed), seed)
 }
 
 test "whatever dies, fails or times out, a dead letter lists just what its input displaced" (
   seed: Int,
 ) {
-  _ = checked_run(displacing_scenario(seed), seed)
+  _ = checked_run(random_scenario(:displacing, seed), seed)
 }
 
 // Names the rarer things that can happen in a run.
@@ -482,7 +343,7 @@ fn Run.situations(self) -> List<Text> {
 test "the random runs reach every kind of step and of replay, and leave some inputs waiting" {
   var seen = Set<Text>()
   for seed in 0..100 {
-    scenario = random_scenario(seed)
+    scenario = random_scenario(:plain, seed)
     result = checked_run(scenario, seed)
     seen.extend(result.situations())
     if result.acknowledged_count() < scenario.inputs.size { seen.add("left waiting") }
@@ -507,7 +368,7 @@ test "the random runs reach every kind of step and of replay, and leave some inp
 test "the failing runs reach every kind of retry, among joins and deaths" {
   var seen = Set<Text>()
   for seed in 0..100 {
-    seen.extend(checked_run(failing_scenario(seed), seed).situations())
+    seen.extend(checked_run(random_scenario(:failing, seed), seed).situations())
   }
 
   expect seen.has_all(Set.of([
@@ -525,7 +386,7 @@ test "the failing runs reach every kind of retry, among joins and deaths" {
 test "the deduplicating runs bring back first messages and duplicates, also after a restart" {
   var seen = Set<(Text, Bool)>()
   for seed in 0..100 {
-    scenario = deduplicating_scenario(seed)
+    scenario = random_scenario(:deduplicating, seed)
     var holders = Map<Piece, Life>()
     for entry in checked_run(scenario, seed).history {
       :stepped(step) = entry.event else continue
@@ -546,7 +407,7 @@ test "the deduplicating runs bring back first messages and duplicates, also afte
 // nodes mustn't need that for anything but rule 3, so this holds some packets back for much longer.
 test "the rules hold even if a packet is overtaken by the news of its sender's death" (seed: Int) {
   set_time_limit(120s)
-  scenario = each(random_scenario(seed), failing_scenario(seed), deduplicating_scenario(seed))
+  scenario = random_scenario(each(Kind.plain, :failing, :deduplicating), seed)
   (result, _) = watched_run(scenario, seed, has_late_packets: true)
 
   // A late packet can cause a replay just as a dropped one does, so none counts as having got
