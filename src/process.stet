@@ -1,4 +1,5 @@
 // One node: its role, on top of its link. All that it does comes back as effects.
+import ./context { Context }
 import ./history { Event }
 import ./link { Link, Packet }
 import ./pipeline { Pipeline }
@@ -55,7 +56,7 @@ pub fn Process.on_packet(edit self, packet: Packet, pipeline: Pipeline, now: Int
     }
     :letter(letter) => {
       if letter is :restarted(notice) { @roster.learn(notice.started) }
-      actions = @role.on_letter(letter, pipeline, @roster, now)
+      actions = @role.on_letter(letter, Context { pipeline, roster: @roster, now })
       [Effect.transmit(packet.receipt())] + @perform(actions)
     }
   }
@@ -65,7 +66,7 @@ pub fn Process.on_timer(edit self, timer: Timer, pipeline: Pipeline, now: Int) -
   match timer {
     :resend(serial) => @transmit(@link.resend(serial, @roster) else return [])
     :tell_trackers => @announce(pipeline.nodes().filter(node => node is :tracker(_)))
-    :alarm(alarm) => @perform(@role.on_alarm(alarm, pipeline, @roster, now))
+    :alarm(alarm) => @perform(@role.on_alarm(alarm, Context { pipeline, roster: @roster, now }))
   }
 }
 

@@ -1,10 +1,10 @@
 // What each kind of node does about each letter and alarm. It answers with actions, and knows
 // nothing of packets or of the simulation.
+import ./context { Context }
 import ./history { Cause, Event }
 import ./joiner { BatchId }
 import ./pipeline { Pipeline }
 import ./protocol { Attempt, Letter, Life }
-import ./roster { Roster }
 import ./sink { Sink }
 import ./source { Failure, Source, Start }
 import ./step { Step }
@@ -41,32 +41,26 @@ pub fn Role.restart(edit self, life: Life) {
   if edit self is :worker(worker) { worker.restart(life) } else { self = Role.new(life) }
 }
 
-pub fn Role.on_letter(
-  edit self,
-  letter: Letter,
-  pipeline: Pipeline,
-  roster: Roster,
-  now: Int,
-) -> List<Action> {
+pub fn Role.on_letter(edit self, letter: Letter, context: Context) -> List<Action> {
   match edit self {
     :source(source) => match letter {
-      :complete(attempt) => if source.on_complete(attempt, now) {
+      :complete(attempt) => if source.on_complete(attempt, context.now) {
         [:note(:acknowledged(attempt))]
       } else {
         []
       }
-      :replay(lost) => replay(edit source, lost.attempt, :lost(lost.id), pipeline, roster, now)
+      :replay(lost) => replay(edit source, lost.attempt, :lost(lost.id), context)
       :attempt_failed(message) =>
-        fail_attempt(edit source, message.attempt, :message(message.id), pipeline, roster, now)
-      :restarted(_) => source.untracked(roster, now)
-        .flat_map(attempt => replay(edit source, attempt, :tracker_died, pipeline, roster, now))
+        fail_attempt(edit source, message.attempt, :message(message.id), context)
+      :restarted(_) => source.untracked(context.roster, context.now)
+        .flat_map(attempt => replay(edit source, attempt, :tracker_died, context))
       else => misdelivered()
     }
     :tracker(tracker) => send_all(match letter {
-      :report(report) => tracker.on_report(report, roster)
+      :report(report) => tracker.on_report(report, context.roster)
       :message_failed(message) => tracker.on_message_failed(message)
       :missing(message) => tracker.on_missing(message)
-      :restarted(_) => tracker.on_death(roster)
+      :restarted(_) => tracker.on_death(context.roster)
       else => misdelivered()
     })
     :worker(worker) => match letter {
@@ -88,80 +82,58 @@ pub fn Role.on_letter(
   }
 }
 
-pub fn Role.on_alarm(
-  edit self,
-  alarm: Alarm,
-  pipeline: Pipeline,
-  roster: Roster,
-  now: Int,
-) -> List<Action> {
+pub fn Role.on_alarm(edit self, alarm: Alarm, context: Context) -> List<Action> {
   match alarm {
     :input(text) => {
       :source(source) = edit self else misdelivered()
-      launch(source.admit(text, pipeline, roster, now), pipeline)
+      launch(source.admit(text, context), context.pipeline)
     }
     :timeout(attempt) => {
       :source(source) = edit self else misdelivered()
-      fail_attempt(edit source, attempt, :timeout, pipeline, roster, now)
+      fail_attempt(edit source, attempt, :timeout, context)
     }
     :retry(failed, failure) => {
       :source(source) = edit self else misdelivered()
-      retry(edit source, failed, failure, pipeline, roster, now)
+      retry(edit source, failed, failure, context)
     }
     :work => {
       :worker(worker) = edit self else misdelivered()
-      progress = worker.work(pipeline, roster) else panic("this alarm is set for a queued message")
+      progress = worker.work(context.pipeline, context.roster)
+        else panic("this alarm is set for a queued message")
       var actions = follow_up(progress)
       if not worker.is_idle() { actions.push(work_next) }
       actions
     }
     :wait_over(batch) => {
       :worker(worker) = edit self else misdelivered()
-      publish(worker.on_wait_over(batch, pipeline, roster))
+      publish(worker.on_wait_over(batch, context.pipeline, context.roster))
     }
   }
 }
 
-fn replay(
-  edit source: Source,
-  given_up: Attempt,
-  cause: Cause,
-  pipeline: Pipeline,
-  roster: Roster,
-  now: Int,
-) -> List<Action> {
-  start = source.replay(given_up, pipeline, roster, now) else return []
-  [Action.note(:replayed(given_up, cause))] + launch(start, pipeline)
+fn replay(edit source: Source, given_up: Attempt, cause: Cause, context: Context) -> List<Action> {
+  start = source.replay(given_up, context) else return []
+  [Action.note(:replayed(given_up, cause))] + launch(start, context.pipeline)
 }
 
 fn fail_attempt(
   edit source: Source,
   failed: Attempt,
   failure: Failure,
-  pipeline: Pipeline,
-  roster: Roster,
-  now: Int,
+  context: Context,
 ) -> List<Action> {
-  decision = source.on_failure(failed, failure, pipeline.policy, now) else return []
+  decision = source.on_failure(failed, failure, context.pipeline.policy, context.now) else return []
   next: List<Action> = match decision {
     :set_aside => [:note(:set_aside(failed, failure))]
-    :retry_after(0) => retry(edit source, failed, failure, pipeline, roster, now)
+    :retry_after(0) => retry(edit source, failed, failure, context)
     :retry_after(ticks) => [:set_alarm(ticks, :retry(failed, failure))]
   }
 
   [Action.note(:failed(failed, failure))] + next
 }
 
-fn retry(
-  edit source: Source,
-  failed: Attempt,
-  failure: Failure,
-  pipeline: Pipeline,
-  roster: Roster,
-  now: Int,
-) -> List<Action> {
-  [Action.note(:retried(failed, failure))]
-    + launch(source.retry(failed, pipeline, roster, now), pipeline)
+fn retry(edit source: Source, failed: Attempt, failure: Failure, context: Context) -> List<Action> {
+  [Action.note(:retried(failed, failure))] + launch(source.retry(failed, context), context.pipeline)
 }
 
 fn launch(start: Start, pipeline: Pipeline) -> List<Action> {

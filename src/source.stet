@@ -1,8 +1,8 @@
 // The source keeps each input until it's acknowledged or set aside, and starts a new attempt when
 // one is lost or fails. It stands for a durable queue, so it never dies.
+import ./context { Context }
 import ./dispatcher { Dispatcher }
 import ./network { Ticks }
-import ./pipeline { Pipeline }
 import ./protocol { Attempt, Letter, Message, MessageId, Payload, Piece, Report, root, source_life }
 import ./retry { RetryPolicy }
 import ./roster { Roster }
@@ -63,17 +63,23 @@ spec fn Start.begins(self, input: Input) -> Bool {
 
 pub fn Source.new() -> Source { Source { dispatcher: Dispatcher.new(source_life) } }
 
-pub fn Source.admit(edit self, text: Str, pipeline: Pipeline, roster: Roster, now: Int) -> Start {
+pub fn Source.admit(edit self, text: Str, context: Context) -> Start {
   claim @inputs
-    == old @inputs
-      + [Input { text, attempt: result.attempt, deadline: pipeline.policy.deadline(now) }]
-  claim result.begins(@inputs[old @inputs.size]) and not roster.is_dead(result.attempt.tracker)
+    == old @inputs + [
+      Input {
+        text,
+        attempt: result.attempt,
+        deadline: context.pipeline.policy.deadline(context.now),
+      },
+    ]
+  claim result.begins(@inputs[old @inputs.size])
+    and not context.roster.is_dead(result.attempt.tracker)
 
   input = @inputs.size
-  tracker = roster.latest(:tracker(input % pipeline.trackers))
-  deadline = pipeline.policy.deadline(now)
+  tracker = context.roster.latest(:tracker(input % context.pipeline.trackers))
+  deadline = context.pipeline.policy.deadline(context.now)
   @inputs.push(Input { text, attempt: Attempt { input, number: 1, tracker }, deadline })
-  @start(input, pipeline, roster)
+  @start(input, context)
 }
 
 // A verdict only counts if it's about an input's latest attempt, and that hasn't ended.
@@ -167,38 +173,26 @@ spec fn Source.has_failed(
 }
 
 // Starts the next attempt at once, since a death spoiled this one.
-pub fn Source.replay(
-  edit self,
-  given_up: Attempt,
-  pipeline: Pipeline,
-  roster: Roster,
-  now: Int,
-) -> Start? {
-  claim (result is not none) == (old self).is_pending(given_up, now)
+pub fn Source.replay(edit self, given_up: Attempt, context: Context) -> Start? {
+  claim (result is not none) == (old self).is_pending(given_up, context.now)
   claim if result is some(start) {
-    @has_followed(old self, given_up, start, pipeline.policy.deadline(now))
-      and not roster.is_dead(start.attempt.tracker)
+    @has_followed(old self, given_up, start, context.pipeline.policy.deadline(context.now))
+      and not context.roster.is_dead(start.attempt.tracker)
   } else {
     @inputs == old @inputs
   }
 
-  if not @is_pending(given_up, now) { return none }
-  @start_next(given_up, pipeline, roster, now)
+  if not @is_pending(given_up, context.now) { return none }
+  @start_next(given_up, context)
 }
 
 // Starts the next attempt, once the wait after this one's failure is over.
-pub fn Source.retry(
-  edit self,
-  failed: Attempt,
-  pipeline: Pipeline,
-  roster: Roster,
-  now: Int,
-) -> Start {
+pub fn Source.retry(edit self, failed: Attempt, context: Context) -> Start {
   require @is_in_state(failed, :backing_off)
-  claim @has_followed(old self, failed, result, pipeline.policy.deadline(now))
-    and not roster.is_dead(result.attempt.tracker)
+  claim @has_followed(old self, failed, result, context.pipeline.policy.deadline(context.now))
+    and not context.roster.is_dead(result.attempt.tracker)
 
-  @start_next(failed, pipeline, roster, now)
+  @start_next(failed, context)
 }
 
 // Only this attempt's input is replayed, under the next number, and that counts no failure.
@@ -232,26 +226,20 @@ pub fn Source.untracked(self, roster: Roster, now: Int) -> List<Attempt> {
     .map(input => input.attempt)
 }
 
-fn Source.start_next(
-  edit self,
-  ended: Attempt,
-  pipeline: Pipeline,
-  roster: Roster,
-  now: Int,
-) -> Start {
+fn Source.start_next(edit self, ended: Attempt, context: Context) -> Start {
   proved require @is_in_state(ended, :running) or @is_in_state(ended, :backing_off)
 
-  tracker = roster.latest(ended.tracker.node)
+  tracker = context.roster.latest(ended.tracker.node)
   edit input = @inputs[ended.input]
   input.attempt = Attempt { ..ended, number: ended.number + 1, tracker }
-  input.deadline = pipeline.policy.deadline(now)
+  input.deadline = context.pipeline.policy.deadline(context.now)
   input.state = :running
-  @start(ended.input, pipeline, roster)
+  @start(ended.input, context)
 }
 
-fn Source.start(edit self, index: Size, pipeline: Pipeline, roster: Roster) -> Start {
+fn Source.start(edit self, index: Size, context: Context) -> Start {
   input = @inputs[index]
   payload = Payload { target: :stage(0), piece: Piece { origin: :input(index) }, text: input.text }
-  message = @dispatcher.address(payload, Set.of([input.attempt]), pipeline, roster)
+  message = @dispatcher.address(payload, Set.of([input.attempt]), context.pipeline, context.roster)
   Start { attempt: input.attempt, message }
 }
