@@ -1,10 +1,11 @@
 // One node: its role, on top of its link. All that it does comes back as effects.
+import ./action { Action, Alarm }
 import ./context { Context }
 import ./history { Event }
 import ./link { Link, Packet }
 import ./pipeline { Pipeline }
 import ./protocol { Letter, Life, Node, Notice }
-import ./role { Action, Alarm, Role }
+import ./role { Role }
 import ./roster { Roster }
 
 pub type Timer = resend(serial: Size) | tell_trackers | alarm(Alarm)
