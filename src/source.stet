@@ -17,11 +17,7 @@ pub data Input {
   failures: Size = 0,  // This leaves out the attempts that were given up for a death.
 }
 
-// On the tick of its deadline, an attempt can only time out, even if some news comes before the
-// alarm.
-fn Input.is_pending(self, now: Int) -> Bool {
-  @state == :running and (@deadline is not some(tick) or now < tick)
-}
+fn Input.is_overdue(self, now: Int) -> Bool { @deadline is some(tick) and tick <= now }
 
 pub type Source { pub readonly inputs: List<Input> = [], dispatcher: Dispatcher }
   claim every index, input in @inputs { input.attempt.input == index }
@@ -82,7 +78,13 @@ pub fn Source.admit(edit self, text: Str, context: Context) -> Start {
   @start(input, context)
 }
 
-// A verdict only counts if it's about an input's latest attempt, and that hasn't ended.
+// This is its input's latest attempt, and the input is in this state.
+fn Source.is_in_state(self, attempt: Attempt, state: State) -> Bool {
+  @inputs.get(attempt.input) is some(input) and input.attempt == attempt and input.state == state
+}
+
+// A verdict or a death can only end an attempt that's pending: it's running, and isn't overdue. So
+// on the tick of its deadline it can only time out, even if some news comes before the alarm.
 fn Source.is_pending(self, attempt: Attempt, now: Int) -> Bool {
   // The claims below call this too, so here is what it means without any helper.
   claim result == any input in @inputs {
@@ -91,11 +93,7 @@ fn Source.is_pending(self, attempt: Attempt, now: Int) -> Bool {
       and not (input.deadline is some(tick) and tick <= now)
   }
 
-  @inputs.get(attempt.input) is some(input) and input.attempt == attempt and input.is_pending(now)
-}
-
-fn Source.is_in_state(self, attempt: Attempt, state: State) -> Bool {
-  @inputs.get(attempt.input) is some(input) and input.attempt == attempt and input.state == state
+  @is_in_state(attempt, :running) and not @inputs[attempt.input].is_overdue(now)
 }
 
 // Returns whether this acknowledged the input.
@@ -132,10 +130,10 @@ pub fn Source.on_failure(
 
   claim @has_failed(old self, attempt, policy, result)
 
-  counts = if failure == :timeout {
-    @is_in_state(attempt, :running)
-  } else {
-    @is_pending(attempt, now)
+  counts = match failure {
+    :message(_) => @is_pending(attempt, now)
+    // A timeout's alarm comes at the deadline, when its attempt is overdue and so never pending.
+    :timeout => @is_in_state(attempt, :running)
   }
 
   if not counts { return none }
@@ -222,7 +220,11 @@ pub fn Source.untracked(self, roster: Roster, now: Int) -> List<Attempt> {
   }
 
   @inputs
-    .filter(input => input.is_pending(now) and roster.is_dead(input.attempt.tracker))
+    .filter(
+      input => input.state == :running
+        and not input.is_overdue(now)
+        and roster.is_dead(input.attempt.tracker)
+    )
     .map(input => input.attempt)
 }
 
