@@ -2,7 +2,7 @@
 import ./deduplicator { Deduplicator }
 import ./dispatcher { Dispatcher }
 import ./inbox { Inbox }
-import ./joiner { BatchId, Joined, Joiner }
+import ./joiner { BatchId, JoinRule, Joined, Joiner }
 import ./pipeline { Pipeline }
 import ./protocol { Life, Message, MessageId, Node, Payload, Piece }
 import ./roster { Roster }
@@ -119,25 +119,40 @@ pub fn Worker.work(edit self, pipeline: Pipeline, roster: Roster) -> Progress? {
   message = try @queue.pop_front()
   :stage(index) = message.payload.target else panic("only the sink is sent outputs")
   stage = pipeline.stages[index]
-  match stage.operation {
-    :transform(transform) => {
-      children = stage.children(message.payload.piece, transform.apply(message.payload.text))
-      :stepped(Step.new(:transformed, [message], children, edit @dispatcher, pipeline, roster))
+  text = message.payload.text
+  results: List<Text> = match stage.operation {
+    :transform(transform) => transform.apply(text)
+    :fail(rule) => {
+      if rule.rejects(message) { return :stepped(Step.childless(:failed, message)) }
+      [text]
     }
-    :fail(rule) if rule.rejects(message) => :stepped(Step.childless(:failed, message))
-    :unique(rule) if not @deduplicator.admit(message.payload, index, rule) =>
-      :stepped(Step.childless(:duplicate, message))
-    :fail(_) | :unique(_) => {
-      children = stage.children(message.payload.piece, [message.payload.text])
-      :stepped(Step.new(:transformed, [message], children, edit @dispatcher, pipeline, roster))
+    :unique(rule) => {
+      // This also saves the key, if it's new.
+      is_passed = @deduplicator.admit(message.payload, index, rule)
+      if not is_passed { return :stepped(Step.childless(:duplicate, message)) }
+      [text]
     }
-    :join(rule) => match @joiner.offer(message, index, rule) {
-      :opened(batch) => :held(message.id, rule.wait.map(ticks => (Int(ticks), batch)))
-      :held => :held(message.id, none)
-      :joined(joined) => :stepped(@pass_on(:joined, joined, index, pipeline, roster))
-      :rebuilt(joined) => :stepped(@pass_on(:rebuilt, joined, index, pipeline, roster))
-      :already_joined => :stepped(Step.childless(:already_joined, message))
-    }
+    :join(rule) => return @join(message, index, rule, pipeline, roster)
+  }
+
+  children = stage.children(message.payload.piece, results)
+  :stepped(Step.new(:transformed, [message], children, edit @dispatcher, pipeline, roster))
+}
+
+fn Worker.join(
+  edit self,
+  message: Message,
+  stage: Size,
+  rule: JoinRule,
+  pipeline: Pipeline,
+  roster: Roster,
+) -> Progress {
+  match @joiner.offer(message, stage, rule) {
+    :opened(batch) => :held(message.id, rule.wait.map(ticks => (Int(ticks), batch)))
+    :held => :held(message.id, none)
+    :joined(joined) => :stepped(@pass_on(:joined, joined, stage, pipeline, roster))
+    :rebuilt(joined) => :stepped(@pass_on(:rebuilt, joined, stage, pipeline, roster))
+    :already_joined => :stepped(Step.childless(:already_joined, message))
   }
 }
 
