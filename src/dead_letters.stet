@@ -32,42 +32,46 @@ pub fn list(run: Run, genealogy: Genealogy, pipeline: Pipeline) -> List<DeadLett
     for input in inputs { letters[input].written.push(output.text) }
   }
 
-  for drop in find_drops(run.history, genealogy, pipeline) {
-    inputs = contributors.get(drop.in_favor_of) else continue
-    for input in inputs { letters[input].displaced.push(drop.duplicate) }
+  for displacement in find_displacements(run.history, genealogy, pipeline) {
+    inputs = contributors.get(displacement.in_favor_of) else continue
+    for input in inputs { letters[input].displaced.push(displacement.duplicate) }
   }
 
   letters.values()
 }
 
 // A duplicate, and the origin of the first message with its key.
-data Drop { duplicate: Duplicate, in_favor_of: Origin }
+data Displacement { duplicate: Duplicate, in_favor_of: Origin }
 
-// Finds each piece that a `unique` stage dropped, once, and in order of number.
-fn find_drops(history: [Entry], genealogy: Genealogy, pipeline: Pipeline) -> List<Drop> {
-  var firsts = Map<StageKey, Origin>(), drops = Map<Piece, Drop>()
+// Finds each piece that was a duplicate at a `unique` stage, once, and in order of number.
+fn find_displacements(
+  history: [Entry],
+  genealogy: Genealogy,
+  pipeline: Pipeline,
+) -> List<Displacement> {
+  var firsts = Map<StageKey, Origin>(), found = Map<Piece, Displacement>()
   for entry in history {
     :stepped(step) = entry.event else continue
-    message = step.finished[0]
+    [message] = step.finished else continue  // Only a join finishes several messages in one step.
     payload = message.payload
     :stage(index) = payload.target else continue
     stage = pipeline.stages[index]
     :unique(rule) = stage.operation else continue
 
+    // The history is in the order of processing, so a key's earliest step has its first message.
     key = StageKey { stage: index, key: rule.key(payload.text) }
-    if step.outcome != :duplicate {
-      firsts[key] = payload.piece.origin
-      continue
-    }
+    in_favor_of = firsts.get_or_insert(key, payload.piece.origin)
+    if step.outcome != :duplicate { continue }
 
-    // A later copy may have overtaken this one.
+    // A piece goes by the lowest number of its copies, and a later copy may have overtaken this
+    // one.
     number = genealogy.number(message.id)
-    if drops.get(payload.piece) is some(other) and other.duplicate.number < number { continue }
+    if found.get(payload.piece) is some(other) and other.duplicate.number < number { continue }
     duplicate = Duplicate { number, text: payload.text, stage: stage.name }
-    drops[payload.piece] = Drop { duplicate, in_favor_of: firsts[key] }
+    found[payload.piece] = Displacement { duplicate, in_favor_of }
   }
 
-  drops.values().sorted_by(drop => drop.duplicate.number)
+  found.values().sorted_by(displacement => displacement.duplicate.number)
 }
 
 // Finds which of these inputs went into each origin, through any number of joins. A message's
