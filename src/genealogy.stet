@@ -1,8 +1,8 @@
 // Sorts a run's history by input and by message, so that the family trees can be drawn.
 import ./history { Cause, Entry }
+import ./input_set { InputSet }
 import ./protocol { Attempt, Life, Message, MessageId }
 import ./source { Failure }
-import ./spans { Spans }
 import ./step { Step }
 
 pub type Fate = finished(tick: Int, read Step) | waiting | lost
@@ -20,9 +20,9 @@ pub type Ending = acknowledged(tick: Int) | replayed(tick: Int, Cause) | failed(
 
 pub type Genealogy {
   members: Map<MessageId, Member> = Map(),  // In the order that they were made.
-  // The numbers of the inputs in each message that a new group made. They're gathered once, since
+  // The inputs in each message that a new group made. They're gathered once, since
   // such a message is drawn in the tree of every attempt that it descends from.
-  pub readonly sharers: Map<MessageId, Spans> = Map(),
+  pub readonly sharers: Map<MessageId, InputSet> = Map(),
   pub readonly attempts_by_input: List<List<AttemptRecord>> = [],
   pub readonly set_aside: Set<Size> = Set(),    // These are inputs.
   pub readonly deaths: Map<Life, Int> = Map(),  // The tick at which each life ended.
@@ -56,7 +56,7 @@ pub fn Genealogy.of(history: [Entry]) -> Genealogy {
         for child in step.created {
           genealogy.members[child.id] = Member { message: child, fate: :lost }
           if step.outcome == :joined {
-            genealogy.sharers[child.id] = Spans.of(child.families.map(attempt => attempt.input + 1))
+            genealogy.sharers[child.id] = InputSet.of(child.families.map(attempt => attempt.input))
           }
         }
       }

@@ -91,7 +91,7 @@ fn describe(message: Message, pipeline: Pipeline) -> Text {
 
 fn partners_note(id: MessageId, input: Size, genealogy: Genealogy) -> Text {
   sharers = genealogy.sharers.get(id) else return ""
-  others = sharers.without(input + 1)
+  others = sharers.without(input)
   match others.count() {
     0 => ""
     1 => " (shared with input {others})"
