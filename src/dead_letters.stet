@@ -18,15 +18,14 @@ pub data DeadLetter {
 pub data Duplicate { number: Int, text: Text, stage: Text }
 
 pub fn list(run: Run, genealogy: Genealogy, pipeline: Pipeline) -> List<DeadLetter> {
-  if genealogy.set_aside.is_empty() { return [] }
-
   var letters = Map<Size, DeadLetter>()
-  for input in genealogy.set_aside.keys().sorted() {
-    first = genealogy.member(genealogy.attempts_by_input[input][0].first)
-    letters[input] = DeadLetter { input, text: first.message.payload.text }
+  for input, record in genealogy.inputs {
+    if record.standing == :set_aside { letters[input] = DeadLetter { input, text: record.text } }
   }
 
-  contributors = trace_origins(genealogy.set_aside, run.history)
+  if letters.is_empty() { return [] }
+
+  contributors = trace_origins(letters.keys(), run.history)
   for output in run.outputs {
     inputs = contributors.get(output.piece.origin) else continue
     for input in inputs { letters[input].written.push(output.text) }
@@ -76,7 +75,7 @@ fn find_displacements(
 
 // Finds which of these inputs went into each origin, through any number of joins. A message's
 // families wouldn't tell, since a rebuilt copy of a joined message leaves out the partners.
-fn trace_origins(inputs: Set<Size>, history: [Entry]) -> Map<Origin, Set<Size>> {
+fn trace_origins(inputs: [Size], history: [Entry]) -> Map<Origin, Set<Size>> {
   var contributors = Map<Origin, Set<Size>>()
   for input in inputs { contributors[:input(input)] = Set.of([input]) }
   for entry in history {

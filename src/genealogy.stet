@@ -1,4 +1,4 @@
-// Sorts a run's history by input and by message, so that the family trees can be drawn.
+// What became of each input, attempt and message in a finished run, sorted out of its history.
 import ./history { Cause, Entry }
 import ./input_set { InputSet }
 import ./protocol { Attempt, Life, Message, MessageId }
@@ -18,13 +18,21 @@ pub data AttemptRecord {
 
 pub type Ending = acknowledged(tick: Int) | replayed(tick: Int, Cause) | failed(tick: Int, Failure)
 
+// An input that's neither acknowledged nor set aside by the end is left waiting at a join.
+pub type Standing = acknowledged | set_aside | left_waiting
+
+pub data InputRecord {
+  text: Str,
+  attempts: List<AttemptRecord> = [],
+  standing: Standing = :left_waiting,
+}
+
 pub type Genealogy {
   members: Map<MessageId, Member> = Map(),  // In the order that they were made.
   // The inputs in each message that a new group made. They're gathered once, since
   // such a message is drawn in the tree of every attempt that it descends from.
   pub readonly sharers: Map<MessageId, InputSet> = Map(),
-  pub readonly attempts_by_input: List<List<AttemptRecord>> = [],
-  pub readonly set_aside: Set<Size> = Set(),    // These are inputs.
+  pub readonly inputs: List<InputRecord> = [],
   pub readonly deaths: Map<Life, Int> = Map(),  // The tick at which each life ended.
 }
 
@@ -38,14 +46,17 @@ pub fn Genealogy.of(history: [Entry]) -> Genealogy {
   for entry in history {
     match entry.event {
       :started(start) => {
-        if start.attempt.number == 1 { genealogy.attempts_by_input.push([]) }
+        if start.attempt.number == 1 {
+          genealogy.inputs.push(InputRecord { text: start.message.payload.text })
+        }
+
         record = AttemptRecord {
           attempt: start.attempt,
           started_at: entry.tick,
           first: start.message.id,
         }
 
-        genealogy.attempts_by_input[start.attempt.input].push(record)
+        genealogy.inputs[start.attempt.input].attempts.push(record)
         genealogy.members[start.message.id] = Member { message: start.message, fate: :lost }
       }
       :stepped(step) => {
@@ -61,10 +72,13 @@ pub fn Genealogy.of(history: [Entry]) -> Genealogy {
         }
       }
       :held(id) => if not genealogy.deaths.has(id.holder) { genealogy.members[id].fate = :waiting }
-      :acknowledged(attempt) => genealogy.end(attempt, :acknowledged(entry.tick))
+      :acknowledged(attempt) => {
+        genealogy.end(attempt, :acknowledged(entry.tick))
+        genealogy.inputs[attempt.input].standing = :acknowledged
+      }
       :replayed(attempt, cause) => genealogy.end(attempt, :replayed(entry.tick, cause))
       :failed(attempt, failure) => genealogy.end(attempt, :failed(entry.tick, failure))
-      :set_aside(attempt, _) => genealogy.set_aside.add(attempt.input)
+      :set_aside(attempt, _) => genealogy.inputs[attempt.input].standing = :set_aside
       :retried(_, _) | :died(_) | :restarted(_) => {}
     }
   }
@@ -73,7 +87,7 @@ pub fn Genealogy.of(history: [Entry]) -> Genealogy {
 }
 
 fn Genealogy.end(edit self, attempt: Attempt, ending: Ending) {
-  @attempts_by_input[attempt.input][attempt.number - 1].ending = ending
+  @inputs[attempt.input].attempts[attempt.number - 1].ending = ending
 }
 
 pub fn Genealogy.member(self, id: MessageId) -> read Member { @members[id] }
@@ -81,8 +95,4 @@ pub fn Genealogy.member(self, id: MessageId) -> read Member { @members[id] }
 // The user sees messages numbered from 1, in the order that they were made.
 pub fn Genealogy.number(self, id: MessageId) -> Int {
   1 + (@members.position(id) else panic("the history has every message"))
-}
-
-pub fn Genealogy.acknowledged_count(self) -> Int {
-  @attempts_by_input.count(attempts => attempts.last()?.ending is some(:acknowledged(_)))
 }

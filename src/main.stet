@@ -9,6 +9,7 @@ import ./parser { Invalid }
 import ./printout
 import ./scenario { Scenario }
 import ./simulation
+import ./totals { Totals }
 
 // Simulates a pipeline that tracks every descendant of each input, and replays what's lost. Reads
 // the scenario from FILE, or else from standard input.
@@ -41,13 +42,12 @@ fn main() -> u8 {
 
   run = simulation.run(scenario, options.seed)
   genealogy = Genealogy.of(run.history)
-  io.with_stdout(add => printout.write(run, genealogy, scenario.pipeline, line => {
+  totals = Totals.of(run, genealogy)
+  io.with_stdout(add => printout.write(run, genealogy, totals, scenario.pipeline, line => {
     add("{printout.escape_unsafe(line)}\n")
   })) catch e {
     return report_error(3, "the output is incomplete: {e}")
   }
 
-  set_aside = genealogy.set_aside.size
-  left_waiting = scenario.inputs.size - genealogy.acknowledged_count() - set_aside
-  if left_waiting > 0 { 1 } else if set_aside > 0 { 4 } else { 0 }
+  if totals.left_waiting > 0 { 1 } else if totals.set_aside > 0 { 4 } else { 0 }
 }

@@ -5,11 +5,18 @@ import ./genealogy { Genealogy }
 import ./history { Cause, Entry }
 import ./pipeline { Pipeline }
 import ./protocol { Attempt }
-import ./simulation { Run }
+import ./simulation { Run, Traffic }
 import ./source { Failure }
+import ./totals { Totals }
 import ./trees
 
-pub fn write<E>(run: Run, genealogy: Genealogy, pipeline: Pipeline, print: fn(Str) fails E) {
+pub fn write<E>(
+  run: Run,
+  genealogy: Genealogy,
+  totals: Totals,
+  pipeline: Pipeline,
+  print: fn(Str) fails E,
+) {
   trees.draw(genealogy, pipeline, print)
   write_list(
     "Deaths and replays",
@@ -22,21 +29,21 @@ pub fn write<E>(run: Run, genealogy: Genealogy, pipeline: Pipeline, print: fn(St
     write_list("Dead letters", letters.flat_map(describe), print)
   }
 
-  inputs = genealogy.attempts_by_input.size.with_noun("input", "inputs")
-  replays = run.history
-    .count(entry => entry.event is :replayed(_, _) | :retried(_, _))
-    .with_noun("replay", "replays")
-  outputs = run.outputs.size.with_noun("output", "outputs")
-  acknowledged = genealogy.acknowledged_count().with_commas()
-  set_aside = genealogy.set_aside.size
-  ending = if set_aside == 0 { "" } else { ", {set_aside.with_commas()} set aside" }
-  print("{acknowledged} of {inputs} acknowledged, {replays}, {outputs}{ending}")
+  print(summary(totals))
+  print(traffic_summary(run.traffic))
+}
 
-  traffic = run.traffic
+fn summary(totals: Totals) -> Text {
+  inputs = totals.inputs.with_noun("input", "inputs")
+  replays = totals.replays.with_noun("replay", "replays")
+  outputs = totals.outputs.with_noun("output", "outputs")
+  ending = if totals.set_aside == 0 { "" } else { ", {totals.set_aside.with_commas()} set aside" }
+  "{totals.acknowledged.with_commas()} of {inputs} acknowledged, {replays}, {outputs}{ending}"
+}
+
+fn traffic_summary(traffic: Traffic) -> Text {
   sent = traffic.sent.with_noun("packet", "packets")
-  print(
-    "{sent} sent, {traffic.dropped.with_commas()} dropped, {traffic.repeated.with_commas()} repeated"
-  )
+  "{sent} sent, {traffic.dropped.with_commas()} dropped, {traffic.repeated.with_commas()} repeated"
 }
 
 // Makes a line safe for a terminal. It uses JSON's escapes, so a quoted text can still be read

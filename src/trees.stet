@@ -17,9 +17,9 @@ table verb(outcome: Outcome) -> Str {
 }
 
 pub fn draw<E>(genealogy: Genealogy, pipeline: Pipeline, print: fn(Str) fails E) {
-  for index, attempts in genealogy.attempts_by_input {
+  for index, input in genealogy.inputs {
     print("Input {index + 1}")
-    for record in attempts {
+    for record in input.attempts {
       print("  {heading(record)}")
       draw_attempt(record, genealogy, pipeline, print)
     }
