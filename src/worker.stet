@@ -141,7 +141,7 @@ pub fn Worker.work(edit self, pipeline: Pipeline, roster: Roster) -> Progress? {
 
 fn Worker.join(
   edit self,
-  message: Message,
+  take message: Message,
   stage: Size,
   rule: JoinRule,
   pipeline: Pipeline,
