@@ -3,6 +3,9 @@
 import json
 import server/scenarios { CommandResult, run_command, write_file }
 
+const readme: Str = embed "../README.md"
+const hello: Str = embed "../examples/hello.txt"
+const poison: Str = embed "../examples/poison.txt"
 const orders: [u8] = embed "../examples/orders.txt"
 pub const storm: [u8] = embed "../examples/storm.txt"
 
@@ -109,7 +112,25 @@ test "all that's printed for a scenario in a file, with a seed" with scenarios {
   })
 }
 
-test "the README's example" with scenarios {
+// README.md shows a scenario or a printout as a block that's indented by four spaces.
+fn is_in_readme(text: Str) -> Bool {
+  readme.contains(text.lines().map(line => if line == "" { "\n" } else { "    {line}\n" }).join(""))
+}
+
+test "the README's scenarios print what it shows" with scenarios {
+  expect is_in_readme(hello) and is_in_readme(poison)
+  with_tool(() => {
+    whole = run_command("", input: hello)
+    expect whole.exit_code == 0 and is_in_readme(whole.stdout)
+
+    result = run_command("", input: poison)
+    start = result.stdout.find_bytes("Dead letters") else panic("an input is set aside")
+    expect result.exit_code == 4 and is_in_readme(result.stdout[start..])
+  })
+}
+
+test "in examples/orders.txt, just the inputs of the lost joined message are replayed"
+    with scenarios {
   with_tool(() => {
     result = run_command("orders.txt")
     expect result.exit_code == 0
