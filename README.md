@@ -6,8 +6,9 @@ losing an output or writing one twice.
 
 A *source* sends each input to the *workers*, which run the stages, and a *sink* keeps the final
 outputs. *Trackers* follow each input's family of messages. An input is acknowledged when its whole
-family has finished, and it's replayed if one of them is lost. You describe the stages, the inputs, the
-network and who dies when. The program prints each input's family tree, the replays and the outputs.
+family has finished, and it's replayed if any of those messages is lost. You describe the stages, the
+inputs, the network and who dies when. The program prints each input's family tree, the replays and the
+final outputs.
 
 ## A first run
 The scenario in examples/hello.txt cuts two inputs into words, puts each word in capitals, and kills

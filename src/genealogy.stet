@@ -29,8 +29,8 @@ pub data InputRecord {
 
 pub type Genealogy {
   members: Map<MessageId, Member> = Map(),  // In the order that they were made.
-  // The inputs in each message that a new group made. They're gathered once, since
-  // such a message is drawn in the tree of every attempt that it descends from.
+  // The inputs in each message that a new group made. They're gathered once, since such a message
+  // is drawn in the tree of every attempt that it descends from.
   pub readonly sharers: Map<MessageId, InputSet> = Map(),
   pub readonly inputs: List<InputRecord> = [],
   pub readonly deaths: Map<Life, Int> = Map(),  // The tick at which each life ended.

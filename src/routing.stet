@@ -1,5 +1,4 @@
-// Finds the node for a message that can't go to just any worker: an output, or one that goes by
-// key.
+// Finds the node for an output, or for a message that goes by key. Neither may go to just any node.
 import fnv
 import ./pipeline { Pipeline }
 import ./protocol { Node, Payload }
